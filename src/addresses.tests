@@ -1,0 +1,27 @@
+fn network(text: Str, prefix_length: Int) -> Span {
+  Span.around(addr.parse(text) else panic("a valid address"), prefix_length)
+}
+
+test "a span is written in its shortest form" {
+  expect network("192.0.2.7", 32).describe() == "192.0.2.7"
+  expect network("192.0.2.7", 24).describe() == "192.0.2.0/24"
+  expect network("2001:db8::1", 32).describe() == "2001:db8::/32"
+  expect network("ffff::1", 127).describe() == "ffff::/127"
+  expect Span { family: :v4, first: 1, last: 2 }.describe() == "0.0.0.1 - 0.0.0.2"
+}
+
+test "a prefix length of 0 takes in the whole family" {
+  expect network("192.0.2.7", 0) == Family.v4.everything()
+  expect network("2001:db8::1", 0) == Family.v6.everything()
+  expect Family.v6.everything().describe() == "::/0"
+}
+
+test "an address survives being a number" (address: addr.Addr) {
+  numbered = Address.of(address)
+  expect to_addr(numbered.family, numbered.number) == address
+}
+
+test "IPv6 addresses keep their order" (left: (u64, u64), right: (u64, u64)) {
+  expect (Address.of(:v6(left.0, left.1)).number < Address.of(:v6(right.0, right.1)).number)
+    == (left < right)
+}
