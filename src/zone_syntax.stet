@@ -1,0 +1,78 @@
+// Splits a DNS zone file (RFC 1035, section 5) into entries of words. It knows about comments,
+// quotes, escapes and parentheses, but not what the words mean.
+import scan
+
+pub data BadLine { line: Int, message: Text }
+pub data Word { text: Text, is_quoted: Bool }
+
+// A record or a directive. An indented record has the same name as the one before it.
+pub data Entry { line: Int, is_indented: Bool, words: List<Word> }
+
+const blanks = ascii_set(" \t\r")
+const word_ends = ascii_set(" \t\r;()\"\\")
+const quote_ends = ascii_set("\"\\")
+const digits = ascii_set("0123456789")
+
+// Reads what follows a backslash: three decimal digits, or a character that stands for itself.
+fn read_escape(edit input: scan.Scanner, edit bytes: List<u8>, line: Int) {
+  number = input.eat_while(digits)
+  if number.is_empty() {
+    escaped = input.next() else fail BadLine { line, message: "the line ends with a backslash" }
+    bytes.extend("{escaped}")
+  } else if number.slice(0, 3)?.to_int() is some(code) and u8.of(code) is some(byte) {
+    bytes.push(byte)
+    bytes.extend(number.bytes[3..])
+  } else {
+    fail BadLine { line, message: "a numeric escape needs three digits, from 000 to 255" }
+  }
+}
+
+fn read_word(edit input: scan.Scanner, line: Int) -> Word {
+  is_quoted = input.eat("\"")
+  var bytes = List<u8>()
+  loop {
+    bytes.extend(input.eat_until_one_of(if is_quoted { quote_ends } else { word_ends }))
+    if not input.eat("\\") { break }
+    read_escape(edit input, edit bytes, line)
+  }
+
+  if is_quoted and not input.eat("\"") { fail BadLine { line, message: "a quote isn't closed" } }
+  Word { text: bytes.utf8_lossy(), is_quoted }
+}
+
+// Adds a line's words to `words`, and keeps track of whether a parenthesis is open.
+fn read_line(text: Str, line: Int, edit words: List<Word>, edit is_open: Bool) {
+  var input = scan.new(text)
+  loop {
+    input.skip_while(blanks)
+    if input.is_at_end() or input.eat(";") { return }
+    if input.eat("(") {
+      if is_open { fail BadLine { line, message: "a ( is inside another" } }
+      is_open = true
+    } else if input.eat(")") {
+      if not is_open { fail BadLine { line, message: "a ) has no ( before it" } }
+      is_open = false
+    } else {
+      words.push(read_word(edit input, line))
+    }
+  }
+}
+
+pub fn entries(text: Str) -> List<Entry> {
+  var found = List<Entry>(), is_open = false
+  for index, line in text.trim_prefix("\u{feff}").lines() {
+    if not is_open {
+      is_indented = line.starts_with(" ") or line.starts_with("\t")
+      found.push(Entry { line: index + 1, is_indented, words: [] })
+    }
+
+    read_line(line, index + 1, edit found[found.size - 1].words, edit is_open)
+  }
+
+  if is_open {
+    fail BadLine { line: found[found.size - 1].line, message: "a ( isn't closed" }
+  }
+
+  found.retain(entry => not entry.words.is_empty())
+  found
+}
