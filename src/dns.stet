@@ -1,0 +1,157 @@
+// The saved DNS records: reading them from a zone file, and looking names up as a resolver would.
+import addr
+import ./zone_syntax { BadLine, Word }
+
+// What a name holds. Each is a Set because DNS ignores a record that's repeated, as happens when
+// the output of several queries is saved in one file.
+pub data Records {
+  texts: Set<Text> = Set(),
+  addresses: Set<addr.Addr> = Set(),
+  mail_hosts: Set<Text> = Set(),
+  alias: Text? = none,
+}
+
+// Every parent of a name is a key too, since a wildcard doesn't cover a name that has children.
+pub type Zone { by_name: Map<Text, Records> }
+
+// `names` is the CNAME chain, which ends with the first name that's repeated.
+pub data AliasLoop { names: List<Text> }
+
+pub type Question = texts | addresses | mail_hosts
+
+// These are listed so that a mistyped TXT is refused, and not skipped. Receivers stopped asking for
+// records of the type SPF in 2014 (RFC 7208, section 3.1).
+const skipped_types = """
+  AFSDB ALIAS APL CAA CDNSKEY CDS CERT CSYNC DHCID DNAME DNSKEY DS EUI48 EUI64 HINFO HIP HTTPS
+  IPSECKEY KEY KX LOC NAPTR NS NSEC NSEC3 NSEC3PARAM OPENPGPKEY PTR RP RRSIG SIG SMIMEA SOA SPF SRV
+  SSHFP SVCB TLSA URI ZONEMD
+  """
+
+// Returns the one spelling by which a name is stored and compared.
+pub fn canonical(name: Str) -> Text { name.trim_suffix(".").lower_ascii() }
+
+fn full_name(name: Str, origin: Text?, line: Int) -> Text {
+  if name == "@" {
+    return origin else fail BadLine { line, message: "@ needs an $ORIGIN line" }
+  }
+
+  if origin is some(parent) and not name.ends_with(".") { return canonical("{name}.{parent}") }
+  canonical(name)
+}
+
+fn is_ttl_or_class(word: Word) -> Bool {
+  word.text.get(0) is some('0'..='9') or word.text.equals_no_case_ascii("IN")
+}
+
+fn Records.add(edit self, kind: Str, values: [Word], origin: Text?, line: Int) {
+  match kind {
+    "TXT" => {
+      // The strings are joined with nothing between them, so unquoted words would run together.
+      if values.is_empty() or (values.size > 1 and values.any(word => not word.is_quoted)) {
+        fail BadLine { line, message: "TXT needs its text in double quotes" }
+      }
+
+      @texts.add(values.map(word => word.text).join(""))
+    }
+    "A" | "AAAA" => {
+      if values is [word]
+          and addr.parse(word.text) is some(address)
+          and (address is :v4(_)) == (kind == "A") {
+        @addresses.add(address)
+      } else {
+        family = if kind == "A" { "IPv4" } else { "IPv6" }
+        fail BadLine { line, message: "{kind} needs one {family} address" }
+      }
+    }
+    "MX" => {
+      if values is [preference, host] and preference.text.to_u64() is some(0..=65535) {
+        // A host of "." says that the domain takes no mail (RFC 7505).
+        if host.text != "." { @mail_hosts.add(full_name(host.text, origin, line)) }
+      } else {
+        fail BadLine { line, message: "MX needs a preference and a host" }
+      }
+    }
+    "CNAME" => {
+      [word] = values else fail BadLine { line, message: "CNAME needs one name" }
+      target = full_name(word.text, origin, line)
+      if @alias is some(earlier) and earlier != target {
+        fail BadLine { line, message: "this name already has a different CNAME" }
+      }
+
+      @alias = target
+    }
+    else => {
+      is_numbered = kind.strip_prefix("TYPE")?.to_u64() is not none
+      if not is_numbered and not skipped_types.words().has(kind) {
+        fail BadLine { line, message: "expected a record type such as TXT, but found {kind}" }
+      }
+    }
+  }
+}
+
+fn parent_of(name: Str) -> Str? { name.cut('.').1 }
+
+fn Zone.add_name(edit self, name: Str) {
+  var next: Str? = name
+  while next is some(each_name) and not @by_name.has(each_name) {
+    @by_name[each_name] = Records {}
+    next = parent_of(each_name)
+  }
+}
+
+pub fn parse(text: Str) -> Zone {
+  var zone = Zone { by_name: Map() }, origin: Text? = none, last_name: Text? = none
+  for entry in zone_syntax.entries(text) {
+    line = entry.line
+    first = entry.words[0].text
+    if first.starts_with("$") {
+      match (first.upper_ascii()[..], entry.words[1..]) {
+        ("$ORIGIN", [name]) => origin = full_name(name.text, origin, line)
+        ("$TTL", [_]) => {}
+        else => fail BadLine { line, message: "expected $ORIGIN or $TTL, and one value" }
+      }
+
+      continue
+    }
+
+    if not entry.is_indented { last_name = full_name(first, origin, line) }
+    name = last_name else fail BadLine { line, message: "the first record can't be indented" }
+    rest = entry.words[if entry.is_indented { 0 } else { 1 }..]
+    type_at = rest.find_where(word => not is_ttl_or_class(word))
+      else fail BadLine { line, message: "expected a name, a record type and a value" }
+    zone.add_name(name)
+    zone.by_name[name].add(rest[type_at].text.upper_ascii(), rest[type_at + 1..], origin, line)
+  }
+
+  zone
+}
+
+// Returns a name's own records, or else those of the wildcard that covers it (RFC 4592).
+fn Zone.records_at(self, name: Str) -> read Records? {
+  if @by_name.has(name) { return @by_name.get(name) }
+  var ancestor = try parent_of(name)
+  while not @by_name.has(ancestor) { ancestor = try parent_of(ancestor) }
+  @by_name.get("*.{ancestor}")
+}
+
+fn Records.answers(self, question: Question) -> Bool {
+  match question {
+    :texts => not @texts.is_empty()
+    :addresses => not @addresses.is_empty()
+    :mail_hosts => not @mail_hosts.is_empty()
+  }
+}
+
+// Follows CNAMEs to the records that answer the question. A name's own records come before its
+// CNAME, since some DNS hosts allow both at the top of a zone.
+pub fn Zone.look_up(self, name: Str, question: Question) -> Records {
+  var visited = Set<Text>(), current: Text = name
+  while not visited.has(current) {
+    visited.add(current)
+    records = @records_at(current) else return Records {}
+    if records.answers(question) { return records }
+    current = records.alias else return Records {}
+  }
+
+  fail AliasLoop { names: visited.keys() + [current] }
+}
