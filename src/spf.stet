@@ -1,0 +1,159 @@
+// The syntax of one SPF record (RFC 7208, section 12).
+import addr
+import printf
+import ./addresses { Family, Span }
+import ./dns
+
+pub table Qualifier | sign: Str | label: Str {
+  pass              | "+"       | "pass"
+  hard_fail         | "-"       | "fail"
+  soft_fail         | "~"       | "softfail"
+  neutral           | "?"       | "neutral"
+}
+
+// What follows `a` or `mx`. Without a domain, the term is about the policy's own.
+pub data Hosts { domain: Text?, v4_prefix: Int = 32, v6_prefix: Int = 128 }
+
+pub type Meaning =
+  | all
+  | network(Span)
+  | a(Hosts)
+  | mx(Hosts)
+  | include(Text)
+  | redirect(Text)
+  | other_modifier  // such as exp=, which never changes a result
+  | unsupported(feature: Text)
+  | invalid(reason: Text)
+
+// `text` is the term as it was written, made safe to print.
+pub data Term { text: Text, qualifier: Qualifier, meaning: Meaning }
+
+// `terms` is in the order that a receiver reads them. It never reads those in `unread`.
+pub data Record { terms: List<Term>, unread: List<Term> }
+
+// Ends the parsing of a term that can't be followed.
+type Unusable = unsupported(Text) | invalid(Text)
+
+const name_ends = ascii_set(":/=")
+const prefix_hint = "its prefix length isn't valid"
+
+pub fn is_record(text: Str) -> Bool { text.cut(' ').0.equals_no_case_ascii("v=spf1") }
+
+pub fn is_domain(name: Str) -> Bool {
+  labels = name.trim_suffix(".").split('.').list()
+  top = labels[labels.size - 1]
+  labels.size >= 2
+    and name.bytes.all(byte => byte is '!'..='~')
+    and labels.all(label => 1 <= label.size <= 63)
+    and top.bytes.all(byte => byte.is_letter() or byte.is_digit() or byte == '-')
+    and not top.bytes.all(byte => byte.is_digit())
+    and not top.starts_with("-")
+    and not top.ends_with("-")
+}
+
+fn parse_domain(text: Str) -> Text {
+  if text.has('%') { fail Unusable.unsupported("macros") }
+  if not is_domain(text) { fail Unusable.invalid("it needs a full domain name") }
+  dns.canonical(text)
+}
+
+fn after_colon(rest: Str) -> Str {
+  rest.strip_prefix(":") else fail Unusable.invalid("it needs a colon and a value")
+}
+
+fn parse_prefix(text: Str?, family: Family) -> Int {
+  digits = text else return family.bits
+  length = digits.to_int() else fail Unusable.invalid(prefix_hint)
+
+  // Writing the number back rules out signs and leading zeros.
+  if "{length}" != digits or not (0 <= length <= family.bits) { fail Unusable.invalid(prefix_hint) }
+  length
+}
+
+fn parse_network(rest: Str, family: Family) -> Span {
+  (host, prefix) = after_colon(rest).cut('/')
+  if addr.parse(host) is some(address) and addresses.Address.of(address).family == family {
+    return Span.around(address, parse_prefix(prefix, family))
+  }
+
+  fail Unusable.invalid("it needs an {family.label} address")
+}
+
+// Reads [:domain][/v4_prefix][//v6_prefix].
+fn parse_hosts(rest: Str) -> Hosts {
+  if rest.has('%') { fail Unusable.unsupported("macros") }
+  (front, v6_prefix) = rest.cut_text("//")
+  (name, v4_prefix) = front.cut('/')
+  Hosts {
+    domain: if name.is_empty() { none } else { parse_domain(after_colon(name)) },
+    v4_prefix: parse_prefix(v4_prefix, :v4),
+    v6_prefix: parse_prefix(v6_prefix, :v6),
+  }
+}
+
+fn parse_mechanism(name: Str, rest: Str) -> Meaning {
+  match name {
+    "all" if rest.is_empty() => :all
+    "ip4" => :network(parse_network(rest, :v4))
+    "ip6" => :network(parse_network(rest, :v6))
+    "a" => :a(parse_hosts(rest))
+    "mx" => :mx(parse_hosts(rest))
+    "include" => :include(parse_domain(after_colon(rest)))
+    "ptr" | "exists" => :unsupported(name)
+    else => :invalid("SPF has no such term")
+  }
+}
+
+fn is_modifier_name(name: Str) -> Bool {
+  name.get(0) is some('a'..='z')
+    and name.bytes.all(byte => byte is 'a'..='z' | '0'..='9' | '-' | '_' | '.')
+}
+
+fn parse_meaning(text: Str, has_sign: Bool) -> Meaning {
+  if not text.bytes.all(byte => byte is '!'..='~') {
+    return :invalid("it has a character that isn't printable ASCII")
+  }
+
+  name_size = text.find_in(name_ends) else text.size
+  name = text[..name_size].lower_ascii()
+  rest = text[name_size..]
+  value = rest.strip_prefix("=") else return parse_mechanism(name, rest)
+  if has_sign or not is_modifier_name(name) { return :invalid("SPF has no such term") }
+  if name == "redirect" { :redirect(parse_domain(value)) } else { :other_modifier }
+}
+
+fn parse_term(text: Str) -> Term {
+  qualifier = Qualifier.all.first_where(each_one => text.starts_with(each_one.sign))
+  has_sign = qualifier is not none
+  meaning = parse_meaning(if has_sign { text[1..] } else { text }, has_sign) catch problem {
+    match problem {
+      :unsupported(feature) => Meaning.unsupported(feature)
+      :invalid(reason) => Meaning.invalid(reason)
+    }
+  }
+
+  Term { text: printf.replace_control_chars(text), qualifier: qualifier else :pass, meaning }
+}
+
+// A redirect is read last wherever it's written, and nothing is read after `all`.
+pub fn parse(text: Str) -> Record {
+  require is_record(text)
+
+  var terms = List<Term>(), redirects = List<Term>()
+  for word in text["v=spf1".size..].split(' ') {
+    if word.is_empty() { continue }
+    term = parse_term(word)
+    if not word.lower_ascii().starts_with("redirect=") {
+      terms.push(term)
+    } else if redirects.is_empty() {
+      redirects.push(term)
+    } else {
+      terms.push(Term { ..term, meaning: :invalid("a policy may have only one redirect") })
+    }
+  }
+
+  terms.append(redirects)
+  all_at = terms.find_where(term => term.meaning is :all) else return Record { terms, unread: [] }
+  unread = terms.split_off(all_at + 1)
+  Record { terms, unread }
+}
