@@ -1,0 +1,20 @@
+// Helpers that several modules' tests share.
+import ./dns
+import ./policies { Policy }
+
+// Writes a zone file from lines such as "a.test include:b.test -all". A line whose second word is
+// in capitals is a record of that type, and is kept as it is.
+pub fn zone_file(lines: [Str]) -> Text {
+  lines
+    .map(line => {
+      (domain, rest) = line.cut(' ')
+      terms = rest else ""
+      if terms.get(0) is some('A'..='Z') { "{line}\n" } else { "{domain} TXT \"v=spf1 {terms}\"\n" }
+    })
+    .join("")
+}
+
+// Gathers the policies of the first line's domain.
+pub fn policies_of(lines: [Str]) -> List<Policy> {
+  policies.gather(dns.parse(zone_file(lines)), lines[0].cut(' ').0)
+}

@@ -1,0 +1,176 @@
+// Gathers every policy that a domain leads to, and replaces each term's names with what DNS says
+// about them. It follows every include, however many lookups it would take to get there.
+import ./addresses { Span }
+import ./dns { Zone }
+import ./spf { Qualifier }
+
+// What a term does. A policy's number is its index in the list that `gather` returns.
+pub type Action =
+  | all
+  | network(Span)
+  | hosts(List<Span>)  // a or mx
+  | include(policy: Size)
+  | redirect(policy: Size)
+  | broken(reason: Text)  // an include or a redirect that has no policy to go to
+  | unsupported(feature: Text)
+  | invalid(reason: Text)
+  | other_modifier
+
+pub data Step { text: Text, qualifier: Qualifier, action: Action }
+pub data Position { policy: Size, step: Size }
+
+// Something about a term that changes no result here, but that its owner should look at.
+pub data Warning { term: Text, message: Text }
+
+pub data Policy {
+  domain: Text,
+  steps: List<Step> = [],
+  unread: List<spf.Term> = [],
+  warnings: List<Warning> = [],
+  reached_by: Position? = none,  // the last step of the shortest chain that leads here
+}
+
+pub data NoPolicy { reason: Text }
+
+// RFC 7208, section 4.6.4.
+const max_mail_hosts = 10
+
+// ptr, exists and macros only appear in terms that need a lookup.
+pub fn Action.costs_lookup(self) -> Bool {
+  match self {
+    :hosts(_) | :include(_) | :redirect(_) | :broken(_) | :unsupported(_) => true
+    :all | :network(_) | :invalid(_) | :other_modifier => false
+  }
+}
+
+// Returns the policy that an include or a redirect leads to.
+pub fn Action.target(self) -> Size? {
+  if self is :include(policy) | :redirect(policy) { policy } else { none }
+}
+
+fn describe(problem: dns.AliasLoop) -> Text {
+  "its CNAME records form a loop: {problem.names.join(" -> ")}"
+}
+
+fn find_record(zone: Zone, domain: Str) -> Text {
+  records = zone.look_up(domain, :texts) catch problem {
+    fail NoPolicy { reason: describe(problem) }
+  }
+
+  match records.texts.keys().filter(text => spf.is_record(text))[..] {
+    [] => fail NoPolicy { reason: "{domain} has no SPF record in the file" }
+    [record] => record
+    several => fail NoPolicy {
+      reason: "{domain} has {several.size} SPF records, and may have only one",
+    }
+  }
+}
+
+// Looks up a name for an `a` or `mx` term, for which finding nothing only means no match.
+fn look_up_hosts(
+  zone: Zone,
+  name: Str,
+  question: dns.Question,
+  edit notes: List<Text>,
+) -> dns.Records {
+  zone.look_up(name, question) catch problem {
+    notes.push(describe(problem))
+    dns.Records {}
+  }
+}
+
+fn host_networks(zone: Zone, name: Str, hosts: spf.Hosts, edit notes: List<Text>) -> List<Span> {
+  found = look_up_hosts(zone, name, :addresses, edit notes).addresses
+  if found.is_empty() { notes.push("{name} has no A or AAAA record in the file") }
+  found.map(address => {
+    Span.around(address, if address is :v4(_) { hosts.v4_prefix } else { hosts.v6_prefix })
+  })
+}
+
+fn mail_networks(zone: Zone, name: Str, hosts: spf.Hosts, edit notes: List<Text>) -> List<Span> {
+  found = look_up_hosts(zone, name, :mail_hosts, edit notes).mail_hosts
+  if found.is_empty() { notes.push("{name} has no mail host in the file") }
+  if found.size > max_mail_hosts {
+    notes.push(
+      "{name} has {found.size} mail hosts, and receivers may reject more than {max_mail_hosts}"
+    )
+  }
+
+  var networks = List<Span>()
+  for host in found {
+    networks.append(host_networks(zone, host, hosts, edit notes))
+  }
+
+  networks
+}
+
+fn unread_warning(zone: Zone, term: spf.Term) -> Warning {
+  var message = "receivers never read it, because `all` ends the policy"
+  if term.meaning is :include(domain) | :redirect(domain) {
+    _ = find_record(zone, domain) catch missing { message += ", and {missing.reason}" }
+  }
+
+  Warning { term: term.text, message }
+}
+
+// `records[n]` is the text of `found[n]`, whose steps are filled in when its turn comes.
+type Search { found: List<Policy> = [], records: List<Text> = [], numbers: Map<Text, Size> = Map() }
+
+fn Search.number_of(edit self, zone: Zone, domain: Str, reached_by: Position?) -> Size {
+  if @numbers.get(domain) is some(number) { return number }
+  @records.push(find_record(zone, domain))
+  @numbers[domain] = @found.size
+  @found.push(Policy { domain, reached_by })
+  @found.size - 1
+}
+
+fn Search.action_of(
+  edit self,
+  zone: Zone,
+  meaning: spf.Meaning,
+  at: Position,
+  edit notes: List<Text>,
+) -> Action {
+  own_domain = @found[at.policy].domain
+  match meaning {
+    :all => :all
+    :network(span) => :network(span)
+    :a(hosts) => :hosts(host_networks(zone, hosts.domain else own_domain, hosts, edit notes))
+    :mx(hosts) => :hosts(mail_networks(zone, hosts.domain else own_domain, hosts, edit notes))
+    :include(domain) | :redirect(domain) => {
+      target = @number_of(zone, domain, at) catch missing { return :broken(missing.reason) }
+      if meaning is :include(_) { :include(target) } else { :redirect(target) }
+    }
+    :other_modifier => :other_modifier
+    :unsupported(feature) => :unsupported(feature)
+    :invalid(reason) => :invalid(reason)
+  }
+}
+
+fn Search.fill_in(edit self, zone: Zone, number: Size) {
+  record = spf.parse(@records[number])
+  for index, term in record.terms {
+    var notes = List<Text>()
+    action = @action_of(zone, term.meaning, Position { policy: number, step: index }, edit notes)
+    edit policy = @found[number]
+    policy.steps.push(Step { text: term.text, qualifier: term.qualifier, action })
+    policy.warnings.append(notes.map(message => Warning { term: term.text, message }))
+  }
+
+  // An invalid term is a problem even here, and is reported as one.
+  unread_terms = record.unread.filter(term => term.meaning is not :other_modifier | :invalid(_))
+  @found[number].warnings.append(unread_terms.map(term => unread_warning(zone, term)))
+  @found[number].unread = record.unread
+}
+
+// The domain's own policy is first, and the rest are in order of how many steps away they are.
+pub fn gather(zone: Zone, domain: Str) -> List<Policy> {
+  var search = Search {}, next = 0
+  _ = search.number_of(zone, dns.canonical(domain), none)
+  while next < search.found.size {
+    search.fill_in(zone, next)
+    next += 1
+  }
+
+  search.found
+}
