@@ -32,7 +32,8 @@ pub data Policy {
 
 pub data NoPolicy { reason: Text }
 
-// RFC 7208, section 4.6.4.
+// Both are from RFC 7208, section 4.6.4.
+pub const lookup_budget = 10
 const max_mail_hosts = 10
 
 // ptr, exists and macros only appear in terms that need a lookup.

@@ -1,6 +1,5 @@
 // The syntax of one SPF record (RFC 7208, section 12).
 import addr
-import printf
 import ./addresses { Family, Span }
 import ./dns
 
@@ -25,7 +24,7 @@ pub type Meaning =
   | unsupported(feature: Text)
   | invalid(reason: Text)
 
-// `text` is the term as it was written, made safe to print.
+// `text` is the term as it was written.
 pub data Term { text: Text, qualifier: Qualifier, meaning: Meaning }
 
 // `terms` is in the order that a receiver reads them. It never reads those in `unread`.
@@ -132,7 +131,7 @@ fn parse_term(text: Str) -> Term {
     }
   }
 
-  Term { text: printf.replace_control_chars(text), qualifier: qualifier else :pass, meaning }
+  Term { text, qualifier: qualifier else :pass, meaning }
 }
 
 // A redirect is read last wherever it's written, and nothing is read after `all`.

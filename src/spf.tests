@@ -82,7 +82,9 @@ test "nothing is read after all, not even an earlier redirect" {
   expect texts(record.unread) == ["mx", "redirect=b.test"]
 }
 
-test "any text can be parsed, and is safe to print" (start: Qualifier, text: Text) {
-  record = parse("v=spf1 {start.sign}{each("", "a", "mx:", "ip4:", "include:")}{text}\u{1b}")
-  expect (record.terms + record.unread).all(term => not term.text.has(0x1b))
+test "any text can be parsed, and no term is lost" (start: Qualifier, text: Text) {
+  terms = "{start.sign}{each("", "a", "mx:", "ip4:", "include:")}{text}"
+  record = parse("v=spf1 {terms}")
+  expect record.terms.size + record.unread.size
+    == terms.split(' ').filter(word => not word.is_empty()).size
 }

@@ -1,0 +1,52 @@
+import ./fixtures { policies_of }
+
+// Each of these policies includes the next one twice.
+fn doubling(levels: Int) -> Expansion {
+  lines = List.filled_by(levels, n => "p{n}.test include:p{n + 1}.test include:p{n + 1}.test")
+  expand(policies_of(lines.map(line => line[..]) + ["p{levels}.test"[..]]))
+}
+
+test "included policies are shown under their terms, with the lookups numbered" {
+  expansion = expand(policies_of([
+    "a.test redirect=b.test a ip4:192.0.2.0/24 include:b.test",
+    "a.test A 192.0.2.1",
+    "b.test mx include:a.test include:gone.test ptr oops ~all a",
+  ]))
+  expect expansion.lookups == 11
+  expect expansion.lines[..12] == [
+    "      a.test",
+    "   1    a  = 192.0.2.1",
+    "        ip4:192.0.2.0/24",
+    "   2    include:b.test",
+    "   3      mx  [no addresses]",
+    "   4      include:a.test  [loop]",
+    "   5      include:gone.test  [broken]",
+    "   6      ptr  [unsupported]",
+    "          oops  [invalid]",
+    "          ~all",
+    "          a  [never read]",
+    "   7    redirect=b.test",
+  ]
+  expect expansion.lines.has("  10      include:gone.test  [broken]")
+  expect expansion.lines.has("  11!     ptr  [unsupported]")
+}
+
+test "a policy that's reached twice costs twice, even where it isn't shown again" {
+  levels = each(1, 2, 3, 10, 62)
+  expansion = doubling(levels)
+  expect expansion.lookups == Int((i128(1) << (levels + 1)) - 2)
+  expect not expansion.lines.any(line => line.contains("[loop]"))
+  expect expansion.lines.size <= 2 * levels + 11
+}
+
+test "a repeat beyond the budget says what it costs" {
+  expect doubling(4).lines.last()
+    == "  16!   include:p1.test  [shown above, with 14 more lookups inside]"
+}
+
+test "a count that doesn't fit isn't given" {
+  expansion = doubling(70)
+  expect expansion.lookups is none
+  expect expansion.lines.last() is some(line) and line.starts_with("many! ")
+  expect expansion.lines[70] == "  70! {"  ".repeat(12)}(level 70) include:p70.test"
+}
