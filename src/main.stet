@@ -6,8 +6,8 @@ import io
 import printf
 import system
 import ./dns
-import ./expansion
 import ./policies
+import ./report
 import ./spf
 
 // Traces a domain's SPF policy through saved DNS records, and reports broken includes, loops and
@@ -44,5 +44,6 @@ fn main() -> u8 {
     return print(["No SPF policy for {options.domain}: {e.reason}."], 1)
   }
 
-  print(expansion.expand(gathered).lines, 0)
+  made = report.on_policy(gathered)
+  print(made.lines, made.status.exit_code)
 }

@@ -1,0 +1,33 @@
+import ./fixtures { policies_of }
+
+fn found_in(lines: [Str]) -> List<(Kind, Text)> {
+  find(policies_of(lines)).map(problem => (problem.kind, problem.chain))
+}
+
+test "each term that names a missing policy is shown with its chain" {
+  expect found_in([
+    "a.test include:b.test include:gone.test -all",
+    "b.test redirect=c.test",
+    "c.test include:gone.test redirect=lost.test",
+  ])
+    == [
+      (:broken, "a.test -> include:gone.test"),
+      (:broken, "a.test -> include:b.test -> redirect=c.test -> include:gone.test"),
+      (:broken, "a.test -> include:b.test -> redirect=c.test -> redirect=lost.test"),
+    ]
+}
+
+test "a missing include is found beyond the budget" {
+  lines = List.filled_by(30, n => "p{n}.test include:p{n + 1}.test")
+  chain = "p0.test" + List.filled_by(30, n => " -> include:p{n + 1}.test").join("")
+  expect found_in(lines.map(line => line[..])) == [(:broken, chain)]
+}
+
+test "invalid terms, unsupported terms and warnings are shown with their chains" {
+  expect found_in(["a.test include:b.test", "b.test ip4:oops ptr mx -all late"]) == [
+    (:invalid, "a.test -> include:b.test -> ip4:oops"),
+    (:unsupported, "a.test -> include:b.test -> ptr"),
+    (:invalid, "a.test -> include:b.test -> late"),
+    (:warning, "a.test -> include:b.test -> mx"),
+  ]
+}
