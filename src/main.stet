@@ -1,4 +1,4 @@
-// spf-budget DOMAIN FILE
+// spf-budget DOMAIN FILE [--full]
 //
 // Reads the saved DNS records, and prints the report on the domain's SPF policy.
 import cli
@@ -15,6 +15,7 @@ import ./spf
 data Options {
   domain: Domain,
   file: cli.FileOrDash,  // DNS records, as in a zone file or dig's output, or - for standard input
+  full: Bool,            // list every range and every loop, however many there are
 }
 
 Options is cli.Cli { domain as "DOMAIN", file as "FILE" }
@@ -44,6 +45,6 @@ fn main() -> u8 {
     return print(["No SPF policy for {options.domain}: {e.reason}."], 1)
   }
 
-  made = report.on_policy(gathered)
+  made = report.on_policy(gathered, options.full)
   print(made.lines, made.status.exit_code)
 }

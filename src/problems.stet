@@ -1,9 +1,11 @@
-// Lists what's wrong with single terms, in every policy that the domain leads to, whether or not
+// Lists the loops and faulty terms, in every policy that the domain leads to, whether or not
 // an address would get that far.
 import ./chains
-import ./policies { Policy }
+import ./loops
+import ./policies { Policy, Position }
 
 pub table Kind | heading: Str                    | singular: Str                | plural: Str {
+  in_loop      | "Loops"                         | "loop"                       | "loops"
   broken       | "Broken includes and redirects" | "broken include or redirect" | "broken includes or redirects"
   invalid      | "Invalid terms"                 | "invalid term"               | "invalid terms"
   unsupported  | "Unsupported terms"             | "unsupported term"           | "unsupported terms"
@@ -21,8 +23,15 @@ fn invalid_message(reason: Str) -> Text {
   "{reason} (a strict receiver rejects this whole record, even for addresses that match earlier)"
 }
 
-pub fn find(gathered: [Policy]) -> List<Problem> {
-  var found = List<Problem>()
+fn loop_problem(gathered: [Policy], chain: [Position]) -> Problem {
+  last = chain[chain.size - 1]
+  start = gathered[last.policy].steps[last.step].action.target() else panic("a loop closes")
+  message = "this leads back to {gathered[start].domain}"
+  Problem { kind: :in_loop, chain: chains.describe(gathered, chain), message }
+}
+
+pub fn find(gathered: [Policy], found_loops: loops.Loops) -> List<Problem> {
+  var found = found_loops.chains.map(chain => loop_problem(gathered, chain))
   for number, policy in gathered {
     for step in policy.steps {
       (kind, message) = match step.action {

@@ -1,7 +1,8 @@
 import ./fixtures { policies_of }
 
 fn found_in(lines: [Str]) -> List<(Kind, Text)> {
-  find(policies_of(lines)).map(problem => (problem.kind, problem.chain))
+  gathered = policies_of(lines)
+  find(gathered, loops.find(gathered, none)).map(problem => (problem.kind, problem.chain))
 }
 
 test "each term that names a missing policy is shown with its chain" {

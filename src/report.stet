@@ -1,5 +1,6 @@
 // Puts the report together: a summary, the expanded policy and the problems.
 import ./expansion
+import ./loops
 import ./policies { Policy, lookup_budget }
 import ./problems { Problem }
 
@@ -10,6 +11,9 @@ pub table Status | exit_code: u8 {
 }
 
 pub data Report { lines: List<Text>, status: Status }
+
+// How many loops are listed for one group of policies, unless the full report is wanted.
+const brief_loop_limit = 100
 
 // A section with nothing in it is left out.
 fn add_section(edit lines: List<Text>, heading: Str, body: [Text]) {
@@ -25,13 +29,14 @@ fn lookups_summary(lookups: Int?) -> Text {
 }
 
 fn status_of(found: [Problem]) -> Status {
-  if found.any(problem => problem.kind is :broken | :invalid) { return :faulty }
+  if found.any(problem => problem.kind is :in_loop | :broken | :invalid) { return :faulty }
   if found.any(problem => problem.kind is :unsupported) { :undecided } else { :sound }
 }
 
-pub fn on_policy(gathered: [Policy]) -> Report {
+pub fn on_policy(gathered: [Policy], is_full: Bool) -> Report {
   expanded = expansion.expand(gathered)
-  found = problems.find(gathered)
+  found_loops = loops.find(gathered, if is_full { none } else { brief_loop_limit })
+  found = problems.find(gathered, found_loops)
   var lines: List<Text> = [
     "SPF report for {gathered[0].domain}",
     "  {lookups_summary(expanded.lookups)}",
@@ -43,6 +48,10 @@ pub fn on_policy(gathered: [Policy]) -> Report {
   }
 
   if not counts.is_empty() { lines.push("  Found {counts.join(", ")}.") }
+  if not found_loops.is_complete {
+    lines.push("  There are more loops among the same policies. Add --full to list them all.")
+  }
+
   add_section(
     edit lines,
     "Expanded policy (lookups are numbered, with ! past the budget)",
