@@ -51,3 +51,13 @@ test "a reader that goes away ends the tool with 141" with scenarios {
     expect process.wait_for_exit(1m) == 141
   })
 }
+
+const example_zone: [u8] = embed "../examples/example.zone"
+const example_report: [u8] = embed "../examples/example.report"
+
+test "the example gives its saved report" with scenarios {
+  with_tool(() => {
+    expect run_command("example.com -", input: example_zone.utf8_lossy())
+      == CommandResult { exit_code: 1, stdout: example_report.utf8_lossy() }
+  })
+}

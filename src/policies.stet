@@ -49,6 +49,10 @@ pub fn Action.target(self) -> Size? {
   if self is :include(policy) | :redirect(policy) { policy } else { none }
 }
 
+pub fn has_unsupported(gathered: [Policy]) -> Bool {
+  gathered.any(policy => policy.steps.any(step => step.action is :unsupported(_)))
+}
+
 fn describe(problem: dns.AliasLoop) -> Text {
   "its CNAME records form a loop: {problem.names.join(" -> ")}"
 }

@@ -1,8 +1,11 @@
-// Puts the report together: a summary, the expanded policy and the problems.
+// Puts the report together: a summary, the expanded policy, the problems and the address ranges.
+import ./addresses { Family }
 import ./expansion
 import ./loops
 import ./policies { Policy, lookup_budget }
 import ./problems { Problem }
+import ./sender_text
+import ./senders { Group, Standing }
 
 pub table Status | exit_code: u8 {
   sound          | 0
@@ -14,6 +17,8 @@ pub data Report { lines: List<Text>, status: Status }
 
 // How many loops are listed for one group of policies, unless the full report is wanted.
 const brief_loop_limit = 100
+
+const tree_heading = "Expanded policy (lookups are numbered, with ! past the budget)"
 
 // A section with nothing in it is left out.
 fn add_section(edit lines: List<Text>, heading: Str, body: [Text]) {
@@ -28,45 +33,101 @@ fn lookups_summary(lookups: Int?) -> Text {
   "Reading the whole policy takes {total}. A receiver allows {lookup_budget}."
 }
 
-fn status_of(found: [Problem]) -> Status {
+fn range_count(groups: [Group], standing: Standing) -> Int {
+  groups.filter(group => group.fate.standing() == standing).sum(group => group.spans.size)
+}
+
+fn ranges_run_out(count: Int) -> Text {
+  verb = if count == 1 { "runs" } else { "run" }
+  "{count.with_noun("range", "ranges")} of authorized senders {verb} out of lookups"
+}
+
+fn senders_summary(groups: [Group]) -> List<Text> {
+  var lines = List<Text>()
+  starved = range_count(groups, :starved)
+  at_risk = range_count(groups, :at_risk)
+  if starved > 0 {
+    lines.push("{ranges_run_out(starved)}.")
+  } else if range_count(groups, :out_of_lookups) > 0 {
+    lines.push("Some addresses run out of lookups.")
+  } else if groups.all(group => group.fate.verdict.outcome is not :undecided) {
+    lines.push("No address runs out of lookups.")
+  } else {
+    lines.push("Some addresses depend on an unsupported term, so they can't be decided.")
+  }
+
+  if at_risk > 0 {
+    lines.push("Unless an unsupported term matches first, {ranges_run_out(at_risk)}.")
+  }
+
+  lines
+}
+
+fn problems_summary(found: [Problem], has_every_loop: Bool) -> List<Text> {
+  var counts = List<Text>(), lines = List<Text>()
+  for kind in problems.Kind.all {
+    count = found.count(problem => problem.kind == kind)
+    if count > 0 { counts.push(count.with_noun(kind.singular, kind.plural)) }
+  }
+
+  if not counts.is_empty() { lines.push("Found {counts.join(", ")}.") }
+  if not has_every_loop {
+    lines.push("There are more loops among the same policies. Add --full to list them all.")
+  }
+
+  lines
+}
+
+// An entry is some terms or ranges, with what's said about them underneath.
+fn entry(subjects: [Text], details: [Text]) -> List<Text> {
+  subjects.map(subject => "  {subject}") + details.map(detail => "      {detail}")
+}
+
+fn add_problems(edit lines: List<Text>, found: [Problem]) {
+  for kind in problems.Kind.all {
+    of_kind = found.filter(problem => problem.kind == kind)
+    add_section(
+      edit lines,
+      kind.heading,
+      of_kind.flat_map(problem => entry([problem.chain], [problem.message])),
+    )
+  }
+}
+
+fn add_senders(edit lines: List<Text>, gathered: [Policy], groups: [Group], is_full: Bool) {
+  has_unsupported = policies.has_unsupported(gathered)
+  rest = Map.of(Family.all, family => (family, sender_text.group_of_the_rest(groups, family)))
+  for standing in Standing.all {
+    var body = List<Text>()
+    for index, group in groups {
+      if group.fate.standing() != standing { continue }
+      ranges =
+        sender_text.describe_spans(group.spans, family => not is_full and rest[family] == index)
+      body.append(entry(ranges, sender_text.describe_fate(gathered, group.fate, has_unsupported)))
+    }
+
+    add_section(edit lines, standing.heading, body)
+  }
+}
+
+fn status_of(found: [Problem], groups: [Group]) -> Status {
   if found.any(problem => problem.kind is :in_loop | :broken | :invalid) { return :faulty }
-  if found.any(problem => problem.kind is :unsupported) { :undecided } else { :sound }
+  if groups.any(group => group.fate.verdict.outcome is :out_of_lookups) { return :faulty }
+  if groups.any(group => group.fate.verdict.outcome is :undecided) { :undecided } else { :sound }
 }
 
 pub fn on_policy(gathered: [Policy], is_full: Bool) -> Report {
   expanded = expansion.expand(gathered)
   found_loops = loops.find(gathered, if is_full { none } else { brief_loop_limit })
   found = problems.find(gathered, found_loops)
-  var lines: List<Text> = [
-    "SPF report for {gathered[0].domain}",
-    "  {lookups_summary(expanded.lookups)}",
-  ]
-  var counts = List<Text>()
-  for kind in problems.Kind.all {
-    count = found.count(problem => problem.kind == kind)
-    if count > 0 { counts.push(count.with_noun(kind.singular, kind.plural)) }
-  }
+  groups = senders.groups(gathered)
 
-  if not counts.is_empty() { lines.push("  Found {counts.join(", ")}.") }
-  if not found_loops.is_complete {
-    lines.push("  There are more loops among the same policies. Add --full to list them all.")
-  }
-
-  add_section(
-    edit lines,
-    "Expanded policy (lookups are numbered, with ! past the budget)",
-    expanded.lines,
-  )
-  for kind in problems.Kind.all {
-    var body = List<Text>()
-    for problem in found {
-      if problem.kind == kind {
-        body.append(["  {problem.chain}", "      {problem.message}"])
-      }
-    }
-
-    add_section(edit lines, kind.heading, body)
-  }
-
-  Report { lines, status: status_of(found) }
+  summary = [lookups_summary(expanded.lookups)]
+    + senders_summary(groups)
+    + problems_summary(found, found_loops.is_complete)
+  var lines = ["SPF report for {gathered[0].domain}"] + entry(summary, [])
+  add_section(edit lines, tree_heading, expanded.lines)
+  add_problems(edit lines, found)
+  add_senders(edit lines, gathered, groups, is_full)
+  Report { lines, status: status_of(found, groups) }
 }

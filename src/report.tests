@@ -45,3 +45,43 @@ test "a report that leaves loops out says so, and the full one has them all" {
   full = report_on(lines.map(line => line[..]), is_full: true).text()
   expect full.contains("Found 415 loops.") and not full.contains("There are more loops")
 }
+
+test "the summary and the status say who runs out of lookups" {
+  ten = "a ".repeat(10)
+  (terms, summary, status) = each(
+    ("{ten} ip4:192.0.2.1 -all", "No address runs out of lookups.", Status.sound),
+    ("{ten} a -all", "Some addresses run out of lookups.", Status.faulty),
+    ("{ten} a ip4:192.0.2.1", "1 range of authorized senders runs out of lookups.", Status.faulty),
+    (
+      "ptr {ten} ip4:192.0.2.1 ip6:::1",
+      "Unless an unsupported term matches first, 2 ranges of authorized senders run out of lookups.",
+      Status.undecided,
+    ),
+  )
+  report = report_on(["a.test {terms}"[..]])
+  expect report.lines.has("  {summary}") and report.status == status
+}
+
+test "the gaps between networks take one line, except in the full report" {
+  lines = ["a.test ip4:192.0.2.0/24 -all"]
+  expect report_on(lines).text().ends_with("""
+    Addresses that get an answer within the budget
+      192.0.2.0/24
+          pass after 0 lookups, by a.test
+      every IPv4 address that isn't in another range of this report (2 ranges)
+      every IPv6 address
+          fail after 0 lookups, by a.test -> -all
+    """)
+  expect report_on(lines, is_full: true)
+    .text()
+    .contains("  0.0.0.0 - 192.0.1.255\n  192.0.3.0 - 255.255.255.255\n  every IPv6 address\n")
+}
+
+test "an address behind an unsupported term is undecided, and is told what it depends on" {
+  expect report_on(["a.test ptr ip4:192.0.2.1"]).text().contains("""
+    Addresses that depend on an unsupported term
+      192.0.2.1
+          undecided: an unsupported term at a.test -> ptr
+          if no unsupported term matches: pass after 1 lookup, by a.test
+    """)
+}
