@@ -1,6 +1,7 @@
-// spf-budget DOMAIN FILE [--full]
+// spf-budget DOMAIN FILE [--full] [--ip ADDRESS]
 //
 // Reads the saved DNS records, and prints the report on the domain's SPF policy.
+import addr
 import cli
 import io
 import printf
@@ -16,9 +17,10 @@ data Options {
   domain: Domain,
   file: cli.FileOrDash,  // DNS records, as in a zone file or dig's output, or - for standard input
   full: Bool,            // list every range and every loop, however many there are
+  ip: addr.Addr?,        // report on this sending address alone
 }
 
-Options is cli.Cli { domain as "DOMAIN", file as "FILE" }
+Options is cli.Cli { domain as "DOMAIN", file as "FILE", ip as "--ip ADDRESS" }
 
 type Domain = Text where spf.is_domain(it), "must be a domain name, such as example.com"
 
@@ -45,6 +47,10 @@ fn main() -> u8 {
     return print(["No SPF policy for {options.domain}: {e.reason}."], 1)
   }
 
-  made = report.on_policy(gathered, options.full)
+  made = match options.ip {
+    some(sender) => report.on_address(gathered, sender)
+    none => report.on_policy(gathered, options.full)
+  }
+
   print(made.lines, made.status.exit_code)
 }

@@ -61,3 +61,23 @@ test "the example gives its saved report" with scenarios {
       == CommandResult { exit_code: 1, stdout: example_report.utf8_lossy() }
   })
 }
+
+test "--ip reports on one sender, and exits with 0 only if it passes" with scenarios {
+  zone = example_zone.utf8_lossy()
+  with_tool(() => {
+    expect run_command("example.com - --ip ::ffff:203.0.113.70", input: zone) == CommandResult {
+      stdout: """
+        SPF result for example.com
+          203.0.113.70
+              pass after 10 lookups, by example.com -> include:news.example -> ip4:203.0.113.64/27
+
+        """,
+    }
+
+    starved = run_command("example.com - --ip 2001:db8:2::9", input: zone)
+    expect starved.exit_code == 1 and starved.stdout.contains("permerror: out of lookups")
+    expect run_command("a.test sound --ip 192.0.3.1").exit_code == 1
+    expect run_command("a.test - --ip 192.0.3.1", input: `a.test TXT "v=spf1 ptr"`).exit_code == 3
+    expect run_command("a.test sound --ip 192.0.2").exit_code == 2
+  })
+}

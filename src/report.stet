@@ -1,5 +1,6 @@
 // Puts the report together: a summary, the expanded policy, the problems and the address ranges.
-import ./addresses { Family }
+import addr
+import ./addresses { Family, Span }
 import ./expansion
 import ./loops
 import ./policies { Policy, lookup_budget }
@@ -130,4 +131,23 @@ pub fn on_policy(gathered: [Policy], is_full: Bool) -> Report {
   add_problems(edit lines, found)
   add_senders(edit lines, gathered, groups, is_full)
   Report { lines, status: status_of(found, groups) }
+}
+
+// Reports on one sender. The status is sound if it passes, whatever is wrong later in the policy.
+pub fn on_address(gathered: [Policy], sender: addr.Addr) -> Report {
+  // A receiver checks ::ffff:192.0.2.1 as 192.0.2.1 (RFC 7208, section 5).
+  address = addresses.Address.of(sender.unmapped())
+  var report = Report { lines: [], status: :sound }
+  only = Span { family: address.family, first: address.number, last: address.number }
+  senders.each_fate(gathered, only, (span, fate) => {
+    details = sender_text.describe_fate(gathered, fate, policies.has_unsupported(gathered))
+    report.lines = ["SPF result for {gathered[0].domain}"] + entry([span.describe()], details)
+    report.status = match fate.verdict.outcome {
+      :matched(:pass) => :sound
+      :undecided => :undecided
+      :matched(_) | :no_match | :out_of_lookups | :in_loop | :broken | :invalid => :faulty
+    }
+  })
+
+  report
 }
