@@ -4,6 +4,7 @@
 // edge of a network that it tested. The next trace starts there.
 import ./addresses { Address, Span }
 import ./policies { Policy, Position }
+import ./reading { Answer, holds }
 import ./spf { Qualifier }
 
 // A real receiver has a budget of ten and skips nothing. Other rules answer "what if".
@@ -30,6 +31,12 @@ data Query { gathered: [Policy], rules: Rules, address: Address }
 // Returns whether the network holds the address, and lowers `same_until` so that the answer is the
 // same for every address up to it.
 fn is_in(network: Span, address: Address, edit same_until: i128) -> Bool {
+  proved require address.number <= same_until
+  claim address.number <= same_until <= old same_until
+  claim every ip: Int {
+    if address.number <= ip <= same_until { result == holds(network, address.family, ip) }
+  }
+
   if network.family != address.family or network.last < address.number { return false }
   is_inside = network.first <= address.number
   same_until = min(same_until, if is_inside { network.last } else { network.first - 1 })
@@ -37,11 +44,34 @@ fn is_in(network: Span, address: Address, edit same_until: i128) -> Bool {
 }
 
 fn is_in_any(networks: [Span], address: Address, edit same_until: i128) -> Bool {
-  for network in networks {
+  proved require address.number <= same_until
+  claim address.number <= same_until <= old same_until
+  claim every ip: Int {
+    if address.number <= ip <= same_until {
+      result == any network in networks { holds(network, address.family, ip) }
+    }
+  }
+
+  for at, network in networks {
+    invariant address.number <= same_until <= old same_until
+    invariant every ip: Int {
+      if address.number <= ip <= same_until {
+        every passed in networks[..at] { not holds(passed, address.family, ip) }
+      }
+    }
+
     if is_in(network, address, edit same_until) { return true }
   }
 
   false
+}
+
+spec fn Query.answer(self, ip: Int, open: [Size], steps: [policies.Step], spent: Int) -> Answer {
+  reading.read_steps(@gathered, @rules, @address.family, ip, open, steps, spent)
+}
+
+pub spec fn Verdict.agrees_with(self, answer: Answer) -> Bool {
+  @outcome == answer.outcome and @lookups == answer.lookups
 }
 
 // `open` holds the policies that are being read, ending with this one. Coming back to one of those
@@ -53,8 +83,24 @@ fn read_policy(
   spent: Int,
   edit same_until: i128,
 ) -> Verdict {
+  proved require query.address.number <= same_until
+  claim query.address.number <= same_until <= old same_until
+  claim every ip: Int {
+    if query.address.number <= ip <= same_until {
+      result.agrees_with(query.answer(ip, open, reading.steps_of(query.gathered, policy), spent))
+    }
+  }
+
   var lookups = spent
-  for index, step in query.gathered[policy].steps {
+  steps = query.gathered[policy].steps
+  for index, step in steps {
+    invariant query.address.number <= same_until <= old same_until
+    invariant every ip: Int {
+      if query.address.number <= ip <= same_until {
+        query.answer(ip, open, steps, spent) == query.answer(ip, open, steps[index..], lookups)
+      }
+    }
+
     here = Position { policy, step: index }
     if step.action.costs_lookup() { lookups += 1 }
     if lookups > query.rules.budget {
@@ -101,10 +147,33 @@ fn read_policy(
   Verdict { outcome: :no_match, lookups }
 }
 
+// Each range begins where the one before it ended, from the first address of `span` up to `last`.
+pub spec fn tile(ranges: [Range], span: Span, last: Int) -> Bool {
+  if ranges.size == 0 { return last == span.first - 1 }
+  ranges[0].span.first == span.first
+    and ranges[ranges.size - 1].span.last == last
+    and (every i in 1..ranges.size { ranges[i].span.first == ranges[i - 1].span.last + 1 })
+    and (every range in ranges { range.span.family == span.family })
+}
+
+pub spec fn Range.is_right(self, gathered: [Policy], rules: Rules) -> Bool {
+  every ip: Int {
+    if @span.first <= ip <= @span.last {
+      @verdict.agrees_with(reading.answer(gathered, rules, @span.family, ip))
+    }
+  }
+}
+
 // Cuts `span` into ranges, in order, each with the verdict that all of its addresses get.
 pub fn trace(gathered: [Policy], rules: Rules, span: Span) -> List<Range> {
+  claim tile(result, span, span.last)
+  claim every range in result { range.is_right(gathered, rules) }
+
   var ranges = List<Range>(), first = span.first
   loop {
+    invariant first <= span.last and tile(ranges, span, first - 1)
+    invariant every range in ranges { range.is_right(gathered, rules) }
+
     var last = span.last
     query = Query { gathered, rules, address: Address { family: span.family, number: first } }
     verdict = read_policy(query, 0, [0], 0, edit last)

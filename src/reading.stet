@@ -1,0 +1,75 @@
+// What a receiver makes of one address, stated as plainly as possible. None of this is built:
+// receiver.stet is proved to agree with it, and the lemmas below say what follows from it.
+import ./addresses { Family, Span }
+import ./policies { Policy, Step }
+import ./receiver { Outcome, Rules }
+
+pub spec data Answer { outcome: Outcome, lookups: Int }
+
+pub spec fn holds(network: Span, family: Family, ip: Int) -> Bool {
+  network.family == family and network.first <= ip <= network.last
+}
+
+spec fn cost(step: Step) -> Int {
+  if step.action is :network(_) | :all | :invalid(_) | :other_modifier { 0 } else { 1 }
+}
+
+pub spec fn steps_of(gathered: [Policy], policy: Size) -> [Step] {
+  if policy < gathered.size { gathered[policy].steps } else { [] }
+}
+
+// Reads `steps` from left to right, having spent some lookups, inside the policies in `open`.
+pub spec fn read_steps(
+  gathered: [Policy],
+  rules: Rules,
+  family: Family,
+  ip: Int,
+  open: [Size],
+  steps: [Step],
+  spent: Int,
+) -> Answer {
+  decreases (max(rules.budget - spent, 0), steps.size)
+  claim result.lookups >= spent
+
+  if steps.size == 0 { return Answer { outcome: :no_match, lookups: spent } }
+  step = steps[0]
+  var lookups = spent + cost(step)
+  if lookups > rules.budget { return Answer { outcome: :out_of_lookups, lookups } }
+  var is_match = false
+  match step.action {
+    :all => is_match = true
+    :network(network) => is_match = holds(network, family, ip)
+    :hosts(networks) => is_match = any network in networks { holds(network, family, ip) }
+    :include(target) | :redirect(target) => {
+      if open.has(target) { return Answer { outcome: :in_loop, lookups } }
+      inner = read_steps(
+        gathered,
+        rules,
+        family,
+        ip,
+        open + [target],
+        steps_of(gathered, target),
+        lookups,
+      )
+      if step.action is :redirect(_) or inner.outcome is not :matched(_) | :no_match {
+        return inner
+      }
+
+      is_match = inner.outcome is :matched(:pass)
+      lookups = inner.lookups
+    }
+    :broken(_) => return Answer { outcome: :broken, lookups }
+    :invalid(_) => return Answer { outcome: :invalid, lookups }
+    :unsupported(_) => if not rules.skips_unsupported {
+      return Answer { outcome: :undecided, lookups }
+    }
+    :other_modifier => {}
+  }
+
+  if is_match { return Answer { outcome: :matched(step.qualifier), lookups } }
+  read_steps(gathered, rules, family, ip, open, steps[1..], lookups)
+}
+
+pub spec fn answer(gathered: [Policy], rules: Rules, family: Family, ip: Int) -> Answer {
+  read_steps(gathered, rules, family, ip, [0], steps_of(gathered, 0), 0)
+}
