@@ -1,5 +1,5 @@
 // What a receiver makes of one address, stated as plainly as possible. None of this is built:
-// receiver.stet is proved to agree with it, and the lemmas below say what follows from it.
+// receiver.stet is proved to agree with it, and promises.stet says what follows from it.
 import ./addresses { Family, Span }
 import ./policies { Policy, Step }
 import ./receiver { Outcome, Rules }
@@ -10,7 +10,7 @@ pub spec fn holds(network: Span, family: Family, ip: Int) -> Bool {
   network.family == family and network.first <= ip <= network.last
 }
 
-spec fn cost(step: Step) -> Int {
+pub spec fn cost(step: Step) -> Int {
   if step.action is :network(_) | :all | :invalid(_) | :other_modifier { 0 } else { 1 }
 }
 
