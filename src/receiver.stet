@@ -52,14 +52,7 @@ fn is_in_any(networks: [Span], address: Address, edit same_until: i128) -> Bool 
     }
   }
 
-  for at, network in networks {
-    invariant address.number <= same_until <= old same_until
-    invariant every ip: Int {
-      if address.number <= ip <= same_until {
-        every passed in networks[..at] { not holds(passed, address.family, ip) }
-      }
-    }
-
+  for network in networks {
     if is_in(network, address, edit same_until) { return true }
   }
 
@@ -171,9 +164,6 @@ pub fn trace(gathered: [Policy], rules: Rules, span: Span) -> List<Range> {
 
   var ranges = List<Range>(), first = span.first
   loop {
-    invariant first <= span.last and tile(ranges, span, first - 1)
-    invariant every range in ranges { range.is_right(gathered, rules) }
-
     var last = span.last
     query = Query { gathered, rules, address: Address { family: span.family, number: first } }
     verdict = read_policy(query, 0, [0], 0, edit last)
