@@ -40,7 +40,10 @@ fn full_name(name: Str, origin: Text?, line: Int) -> Text {
 }
 
 fn is_ttl_or_class(word: Word) -> Bool {
-  word.text.get(0) is some('0'..='9') or word.text.equals_no_case_ascii("IN")
+  text = word.text.lower_ascii()
+  is_ttl = text.get(0) is some('0'..='9')
+    and text.bytes.all(byte => byte is '0'..='9' | 's' | 'm' | 'h' | 'd' | 'w')
+  is_ttl or text == "in"
 }
 
 fn Records.add(edit self, kind: Str, values: [Word], origin: Text?, line: Int) {

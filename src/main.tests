@@ -81,3 +81,13 @@ test "--ip reports on one sender, and exits with 0 only if it passes" with scena
     expect run_command("a.test sound --ip 192.0.2").exit_code == 2
   })
 }
+
+// Changes one byte of the example, or cuts it short there.
+test "a damaged file is refused or reported on, and never panics" (position: u16, new_byte: u8?) {
+  var bytes = copy example_zone
+  index = Int(position) % bytes.size
+  if new_byte is some(byte) { bytes[index] = byte } else { bytes.truncate(index) }
+  zone = dns.parse(bytes.utf8_lossy()) catch _ { return }
+  gathered = policies.gather(zone, "example.com") catch _ { return }
+  expect report.on_policy(gathered, true).lines[0] == "SPF report for example.com"
+}
