@@ -1,5 +1,5 @@
 SPF report for example.com
-  Reading the whole policy takes 12 lookups. A receiver allows 10.
+  Reading the whole policy takes at least 12 lookups. A receiver allows 10.
   2 ranges of authorized senders run out of lookups.
   Found 1 broken include or redirect.
 

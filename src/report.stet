@@ -28,9 +28,15 @@ fn add_section(edit lines: List<Text>, heading: Str, body: [Text]) {
   lines.extend(body)
 }
 
-fn lookups_summary(lookups: Int?) -> Text {
-  total =
-    lookups.map(count => count.with_noun("lookup", "lookups")) else "too many lookups to count"
+fn lookups_summary(lookups: Int?, found: [Problem]) -> Text {
+  // Each of these is counted as one lookup, but may lead to more.
+  is_open_ended = found.any(problem => problem.kind is :in_loop | :broken | :unsupported)
+  total = match lookups {
+    some(count) if is_open_ended => "at least {count.with_noun("lookup", "lookups")}"
+    some(count) => count.with_noun("lookup", "lookups")
+    none => "too many lookups to count"
+  }
+
   "Reading the whole policy takes {total}. A receiver allows {lookup_budget}."
 }
 
@@ -123,7 +129,7 @@ pub fn on_policy(gathered: [Policy], is_full: Bool) -> Report {
   found = problems.find(gathered, found_loops)
   groups = senders.groups(gathered)
 
-  summary = [lookups_summary(expanded.lookups)]
+  summary = [lookups_summary(expanded.lookups, found)]
     + senders_summary(groups)
     + problems_summary(found, found_loops.is_complete)
   var lines = ["SPF report for {gathered[0].domain}"] + entry(summary, [])

@@ -85,3 +85,14 @@ test "an address behind an unsupported term is undecided, and is told what it de
           if no unsupported term matches: pass after 1 lookup, by a.test
     """)
 }
+
+test "the total is exact only if every term could be followed" {
+  (term, total) = each(
+    ("mx", "2"),
+    ("include:a.test", "at least 2"),
+    ("include:gone.test", "at least 2"),
+    (`include:%{d}.test`, "at least 2"),
+  )
+  expect report_on(["a.test a {term}"[..]]).lines[1]
+    == "  Reading the whole policy takes {total} lookups. A receiver allows 10."
+}
