@@ -18,3 +18,22 @@
    lies beyond the budget.
 5. Every address gets exactly one result, and a range's result is true of every address in it.
 6. A macro, `ptr` or `exists` is never guessed at: an address that depends on one is undecided.
+
+## Other rules that a user would notice
+- A loop or a broken term is listed once, with the shortest chain to its policy. Loops that pass
+  through the same policies in the same order are one loop.
+- Terms after `all`, and a `redirect` beside one, are never read. They cost nothing, make no loop,
+  and get a warning, which also says if their target is missing. A mistyped one is still invalid.
+- An include or a redirect is broken if its target has no SPF record, has several, or is a loop of
+  CNAMEs. An `a` or `mx` that finds nothing costs its lookup, matches nobody and gets a warning.
+- A broken, looping or unsupported term costs one lookup. If that's the eleventh, the address is out
+  of lookups, since a receiver would stop before it looked.
+- An address that enters a loop is reported as meeting the loop, and not as running out of lookups.
+- To say what a policy meant for an address that ran out, it's read on for up to 100 lookups. A
+  sender that needs more is still listed as out of lookups, but not as authorized.
+- The numbers in the expanded policy count every term in order. An address that an included policy
+  turns down leaves it early, and so may use fewer. Past the budget, a policy that has already been
+  shown isn't shown again, but its lookups are counted.
+- `--ip` checks an IPv4-mapped address as IPv4. The listed IPv6 ranges make no exception for those.
+- A record that's in the file twice counts once. Records of the obsolete type SPF are skipped, as
+  receivers skip them. A line that can't be understood stops the run, with its line number.
