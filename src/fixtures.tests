@@ -14,7 +14,11 @@ pub fn zone_file(lines: [Str]) -> Text {
     .join("")
 }
 
+pub fn policies_in(file: Str, domain: Str) -> List<Policy> {
+  policies.gather(dns.parse(file), domain)
+}
+
 // Gathers the policies of the first line's domain.
 pub fn policies_of(lines: [Str]) -> List<Policy> {
-  policies.gather(dns.parse(zone_file(lines)), lines[0].cut(' ').0)
+  policies_in(zone_file(lines), lines[0].cut(' ').0)
 }

@@ -1,0 +1,263 @@
+// Generated policies, each as the text that the program reads and as the meaning that the plain
+// models read. Nothing here calls the program.
+import addr { Addr, Net }
+import random
+import ./fixtures
+
+// `hosts` is an a or an mx, and `networks` is an ip4 or an ip6.
+pub type Meaning =
+  | networks(List<Net>)
+  | hosts(List<Net>)
+  | include(Text)
+  | redirect(Text)
+  | all
+  | unsupported
+  | mistyped
+  | modifier
+
+// `result` is what the term's sign gives an address that it matches.
+pub data Term { text: Text, meaning: Meaning, result: Text = "pass" }
+
+// Each domain's terms, as they're written. An include of any other domain is broken.
+pub data World { policies: Map<Text, List<Term>> }
+
+pub const root = "d0.test"
+
+// There are few hosts, so that terms often meet. Some are neighbors, and the rest lie where a
+// number would carry, change its sign or overflow. The host hN.test has the Nth of each list.
+const v4_hosts = """
+  0.0.0.0 0.0.0.1 0.0.0.2 0.0.0.3 0.0.0.4 0.0.0.5 0.0.0.6 0.0.0.7
+  127.255.255.255 128.0.0.0 192.0.2.1 255.255.255.255
+  """
+const v6_hosts = """
+  :: ::1 ::2 ::3 ::ffff:0.0.0.1 ::ffff:192.0.2.1 2001:db8::ffff:ffff:ffff:ffff 2001:db8:0:1::
+  7fff:ffff:ffff:ffff:ffff:ffff:ffff:ffff 8000:: 2001:db8::1 ffff:ffff:ffff:ffff:ffff:ffff:ffff:ffff
+  """
+const host_count = 12
+
+type Domain = Int where 0 <= it < 4
+type Host = Int where 0 <= it < host_count
+type Repeats = Int where 1 <= it <= 6
+
+table Width | v4_prefix: Int | v6_prefix: Int {
+  one       | 32             | 128
+  two       | 31             | 127
+  four      | 30             | 126
+  site      | 24             | 64
+  half      | 1              | 1
+  whole     | 0              | 0
+}
+
+table Sign | text: Str | result: Str {
+  plain    | ""        | "pass"
+  plus     | "+"       | "pass"
+  minus    | "-"       | "fail"
+  tilde    | "~"       | "softfail"
+  question | "?"       | "neutral"
+}
+
+type Target =
+  | next  // This can't loop, so it makes for deeper checks. After the last domain, it's missing.
+  | numbered(Domain)
+  | respelled(Domain)
+  | missing
+  | two_records
+  | alias_loop
+
+// What's drawn for one term, or for a run of the same `a` term.
+type Choice =
+  | ip4(Sign, Host, Width)
+  | ip6(Sign, Host, Width)
+  | a(Sign, Host, Width, Repeats)
+  | mx(Sign, Host, Width)
+  | own_a(Sign)
+  | own_mx(Sign)
+  | nowhere(Repeats)
+  | include(Sign, Target)
+  | include_next(Sign)
+  | all(Sign)
+  | exists
+  | macro
+  | mistyped
+  | modifier
+
+data Draft { choices: List<Choice>, redirect: Target? }
+
+// A test takes this as its parameter, so that a world that fails is shrunk.
+pub data Drawn { drafts: [Draft; 4] }
+
+fn host_address(hosts: Str, host: Int) -> Addr {
+  addr.parse(hosts.words().list()[host % host_count]) else panic("a valid address")
+}
+
+fn network(address: Addr, width: Width) -> Net {
+  Net.new(address, if address is :v4(_) { width.v4_prefix } else { width.v6_prefix })
+    else panic("a valid prefix length")
+}
+
+fn around_host(host: Int, width: Width) -> List<Net> {
+  [v4_hosts, v6_hosts].map(hosts => network(host_address(hosts, host), width))
+}
+
+// The name mN.test has two mail hosts, hN.test and the one after it.
+fn around_mail_hosts(host: Int, width: Width) -> List<Net> {
+  around_host(host, width) + around_host(host + 1, width)
+}
+
+fn Target.written(self, own: Int) -> Text {
+  match self {
+    :next => "d{own + 1}.test"
+    :numbered(domain) => "d{domain}.test"
+    :respelled(domain) => "D{domain}.Test."
+    :missing => "gone.test"
+    :two_records => "twice.test"
+    :alias_loop => "circle.test"
+  }
+}
+
+fn Target.domain(self, own: Int) -> Text {
+  if self is :respelled(domain) { "d{domain}.test" } else { @written(own) }
+}
+
+fn Sign.term(self, text: Str, take meaning: Meaning) -> Term {
+  Term { text: "{@text}{text}", meaning, result: @result }
+}
+
+fn Width.suffix(self) -> Text {
+  if self is :one { "" } else { "/{@v4_prefix}//{@v6_prefix}" }
+}
+
+fn network_term(sign: Sign, name: Str, address: Addr, width: Width) -> Term {
+  around = network(address, width)
+  sign.term("{name}:{address}/{around.prefix_length}", :networks([around]))
+}
+
+// `own` is the number of the domain that has the term. It has the records of that host.
+fn Choice.terms(self, own: Int) -> List<Term> {
+  term = match self {
+    :ip4(sign, host, width) => network_term(sign, "ip4", host_address(v4_hosts, host), width)
+    :ip6(sign, host, width) => network_term(sign, "ip6", host_address(v6_hosts, host), width)
+    :a(sign, host, width, _) =>
+      sign.term("a:h{host}.test{width.suffix()}", :hosts(around_host(host, width)))
+    :mx(sign, host, width) =>
+      sign.term("mx:m{host}.test{width.suffix()}", :hosts(around_mail_hosts(host, width)))
+    :own_a(sign) => sign.term("a", :hosts(around_host(own, :one)))
+    :own_mx(sign) => sign.term("mx", :hosts(around_mail_hosts(own, :one)))
+    :nowhere(_) => Term { text: "a:circle.test", meaning: :hosts([]) }
+    :include(sign, target) =>
+      sign.term("include:{target.written(own)}", :include(target.domain(own)))
+    :include_next(sign) => return Choice.include(sign, :next).terms(own)
+    :all(sign) => sign.term("all", :all)
+    :exists => Term { text: "exists:e.test", meaning: :unsupported }
+    :macro => Term { text: `include:%{i}.test`, meaning: :unsupported }
+    :mistyped => Term { text: "ip4:0.0.0", meaning: :mistyped }
+    :modifier => Term { text: "exp=why.test", meaning: :modifier }
+  }
+
+  List.filled(if self is :a(_, _, _, repeats) | :nowhere(repeats) { repeats } else { 1 }, term)
+}
+
+// The redirect is written first, to check that it's read last.
+fn Draft.terms(self, own: Int) -> List<Term> {
+  var terms = List<Term>()
+  if @redirect is some(target) {
+    terms.push(Term {
+      text: "redirect={target.written(own)}",
+      meaning: :redirect(target.domain(own)),
+    })
+  }
+
+  terms + @choices.flat_map(choice => choice.terms(own))
+}
+
+pub fn Drawn.world(self) -> World {
+  var policies = Map<Text, List<Term>>()
+  for own, draft in @drafts { policies["d{own}.test"] = draft.terms(own) }
+  World { policies }
+}
+
+fn likely_target(edit rng: random.Rng, own: Int) -> Target {
+  match rng.below(24) {
+    0 => :missing
+    1 => if rng.chance(0.5) { :two_records } else { :alias_loop }
+    2 => :respelled(rng.below(4))
+    3 | 4 => :numbered(rng.below(4))
+    else => :numbered(rng.between(min(own + 1, 3), 3))
+  }
+}
+
+fn likely_choice(edit rng: random.Rng, own: Int) -> Choice {
+  sign = if rng.chance(0.6) { Sign.plain } else { Sign.all[rng.below(5)] }
+  host = rng.below(host_count)
+  width = Width.all[rng.below(if rng.chance(0.8) { 3 } else { 6 })]
+  match rng.below(60) {
+    0..=11 => :ip4(sign, host, width)
+    12..=21 => :ip6(sign, host, width)
+    22..=27 => :a(sign, host, width, rng.between(1, 3))
+    28..=30 => :mx(sign, host, width)
+    31 => :own_a(sign)
+    32 => :own_mx(sign)
+    33..=36 => :nowhere(rng.between(1, 6))
+    37 => if rng.chance(0.5) { :exists } else { :macro }
+    38 => if rng.chance(0.5) { :mistyped } else { :modifier }
+    39 => :all(sign)
+    else => if own == 3 and rng.chance(0.9) {
+      :ip6(sign, host, width)
+    } else {
+      :include(sign, likely_target(edit rng, own))
+    }
+  }
+}
+
+// A drawn world tends to end every check early, with an error or an `all`. These are more like real
+// policies, and often spend the whole budget.
+pub fn likely(seed: Int) -> World {
+  var rng = random.new(seed), drawn = Drawn { drafts: [Draft { choices: [], redirect: none }; 4] }
+  for own, edit draft in drawn.drafts {
+    for _ in 0..rng.between(1, 7) { draft.choices.push(likely_choice(edit rng, own)) }
+    if rng.chance(0.5) {
+      draft.choices.push(:all(if rng.chance(0.5) { :minus } else { :tilde }))
+    }
+
+    if own < 3 and rng.chance(0.3) { draft.redirect = likely_target(edit rng, own) }
+  }
+
+  drawn.world()
+}
+
+// How many of the likely worlds each test tries.
+pub const seed_count = 200
+
+pub fn World.zone_file(self) -> Text {
+  var lines = @policies.map((domain, terms) => "{domain} {terms.map(term => term.text).join(" ")}")
+  lines.append(["twice.test all", "twice.test +all", "circle.test CNAME circle.test"])
+  for host in 0..host_count {
+    for name in ["h{host}.test", "d{host}.test"] {
+      lines.push("{name} A {host_address(v4_hosts, host)}")
+      lines.push("{name} AAAA {host_address(v6_hosts, host)}")
+    }
+
+    for name in ["m{host}.test", "d{host}.test"] {
+      lines.append(["{name} MX 1 h{host}.test", "{name} MX 2 h{(host + 1) % host_count}.test"])
+    }
+  }
+
+  fixtures.zone_file(lines.map(line => line[..]))
+}
+
+// The ends of a range, and the addresses just outside it.
+pub fn edges_of(first: Addr, last: Addr) -> List<Addr> {
+  [first.previous(), first, last, last.next()].filter_map(address => address)
+}
+
+// A result can only change at the edge of a network, so these stand for every address.
+pub fn World.edges(self) -> List<Addr> {
+  var networks = around_host(0, :whole)
+  for _, terms in @policies {
+    for term in terms {
+      if term.meaning is :networks(listed) | :hosts(listed) { networks.extend(listed) }
+    }
+  }
+
+  Set.of(networks.flat_map(listed => edges_of(listed.first, listed.last()))).keys()
+}
