@@ -1,9 +1,12 @@
 // Compares the whole way from a zone file to the groups of senders with a plain receiver. That is
-// written from RFC 7208, checks one address at a time, and shares no code with the program.
+// written from RFC 7208 and NOTES.md, checks one address at a time, and shares no code with the
+// program.
 import addr { Addr }
 import ./addresses { Address }
 import ./fixtures
-import ./senders
+import ./policies { Policy }
+import ./receiver { Verdict }
+import ./senders { Standing }
 import ./worlds { Drawn, Term, World }
 
 // Returns a policy's terms in the order that they're read, and then those that never are.
@@ -18,35 +21,99 @@ pub fn needs_lookup(term: Term) -> Bool {
   term.meaning is :hosts(_) | :include(_) | :redirect(_) | :unsupported
 }
 
-type Stop = out_of_lookups | broken | invalid | undecided
+pub type Ending = matched(Text) | no_match | out_of_lookups | in_loop | broken | invalid | undecided
 
-// Like a real receiver, this doesn't look for loops. It goes round until its lookups run out.
-fn check_host(world: World, domain: Str, ip: Addr, edit lookups: Int) -> Text fails Stop {
-  for term in reading_order(world.policies[domain]).0 {
+// `chain` is the terms that lead to the one that ended the check.
+pub data Check { ending: Ending, lookups: Int, chain: List<Term> = [] }
+
+// A real receiver doesn't look for loops. It goes round until its lookups run out.
+data Habits { budget: Int = 10, skips_unsupported: Bool = false, sees_loops: Bool = true }
+
+fn check_host(world: World, habits: Habits, path: [Text], ip: Addr, spent: Int) -> Check {
+  var lookups = spent
+  for term in reading_order(world.policies[path[path.size - 1]]).0 {
     if needs_lookup(term) { lookups += 1 }
-    if lookups > 10 { fail Stop.out_of_lookups }
+    here = Check { ending: :matched(term.result), lookups, chain: [term] }
+    if lookups > habits.budget { return Check { ..here, ending: :out_of_lookups } }
     match term.meaning {
       :networks(listed) | :hosts(listed) => if listed.any(network => network.contains_exact(ip)) {
-        return term.result
+        return here
       }
       :include(target) | :redirect(target) => {
-        if not world.policies.has(target) { fail Stop.broken }
-        inner = check_host(world, target, ip, edit lookups)
-        if term.meaning is :redirect(_) { return inner }
-        if inner == "pass" { return term.result }
+        if not world.policies.has(target) { return Check { ..here, ending: :broken } }
+        if habits.sees_loops and path.has(target) { return Check { ..here, ending: :in_loop } }
+        inner = check_host(world, habits, path + [target], ip, lookups)
+        through = Check { ..inner, chain: [term] + inner.chain }
+        is_error = inner.ending is not :matched(_) | :no_match
+        if term.meaning is :redirect(_) or is_error { return through }
+        if inner.ending == :matched("pass") { return Check { ..through, ending: here.ending } }
+        lookups = inner.lookups
       }
-      :all => return term.result
-      :unsupported => fail Stop.undecided
-      :mistyped => fail Stop.invalid
+      :all => return here
+      :unsupported => if not habits.skips_unsupported {
+        return Check { ..here, ending: :undecided }
+      }
+      :mistyped => return Check { ..here, ending: :invalid }
       :modifier => {}
     }
   }
 
-  "neutral"
+  Check { ending: :no_match, lookups }
+}
+
+fn check(world: World, ip: Addr, habits: Habits) -> Check {
+  check_host(world, habits, [worlds.root], ip, 0)
+}
+
+// `meant` is what the policy says when it's read on, for an address that got no answer.
+pub data Sender { actual: Check, meant: Check?, standing: Standing }
+
+pub fn sender(world: World, ip: Addr) -> Sender {
+  actual = check(world, ip, Habits {})
+  meant = check(world, ip, Habits { budget: 100, skips_unsupported: true })
+  is_authorized = meant.ending == :matched("pass")
+  match actual.ending {
+    :matched(_) | :no_match => Sender { actual, meant: none, standing: :answered }
+    :in_loop | :broken | :invalid => Sender { actual, meant: none, standing: :in_error }
+    :out_of_lookups => Sender {
+      actual,
+      meant,
+      standing: if is_authorized { :starved } else { :out_of_lookups },
+    }
+    :undecided => {
+      runs_out = check(world, ip, Habits { skips_unsupported: true }).ending is :out_of_lookups
+      Sender {
+        actual,
+        meant,
+        standing: if is_authorized and runs_out { :at_risk } else { :undecided },
+      }
+    }
+  }
+}
+
+// The networks that one policy lists are reported together, so a group's chain stops short of them.
+pub fn as_grouped(checked: Check) -> Check {
+  Check { ..checked, chain: checked.chain.filter(term => term.meaning is not :networks(_)) }
+}
+
+fn expect_same(gathered: [Policy], verdict: Verdict, checked: Check) {
+  expect verdict.lookups == checked.lookups
+  expect verdict.chain.map(at => gathered[at.policy].steps[at.step].text)
+    == as_grouped(checked).chain.map(term => term.text)
+  expect checked.ending == match verdict.outcome {
+    :matched(qualifier) => :matched(qualifier.label)
+    :no_match => :no_match
+    :out_of_lookups => :out_of_lookups
+    :in_loop => :in_loop
+    :broken => :broken
+    :invalid => :invalid
+    :undecided => :undecided
+  }
 }
 
 fn check_groups(world: World) {
-  groups = senders.groups(fixtures.policies_in(world.zone_file(), worlds.root))
+  gathered = fixtures.policies_in(world.zone_file(), worlds.root)
+  groups = senders.groups(gathered)
   for ip in world.edges() {
     address = Address.of(ip)
     holders = groups.filter(group => {
@@ -56,23 +123,21 @@ fn check_groups(world: World) {
     })
 
     expect holders.size == 1
-    verdict = holders[0].fate.verdict
-    var lookups = 0
-    expected = check_host(world, worlds.root, ip, edit lookups) catch stop { "{stop.name}" }
-    if verdict.outcome is :in_loop {
-      expect expected == "out_of_lookups"
-      continue
+    fate = holders[0].fate
+    expected = sender(world, ip)
+    expect_same(gathered, fate.verdict, expected.actual)
+    expect fate.standing() == expected.standing
+    expect (fate.what_if is none) == (expected.meant is none)
+    if fate.what_if is some(what_if) and expected.meant is some(meant) {
+      expect_same(gathered, what_if, meant)
     }
 
-    expect verdict.lookups == lookups
-    expect expected == match verdict.outcome {
-      :matched(qualifier) => qualifier.label
-      :no_match => "neutral"
-      :out_of_lookups => "out_of_lookups"
-      :broken => "broken"
-      :invalid => "invalid"
-      :undecided => "undecided"
-      :in_loop => "it's handled above"
+    // Noticing a loop only renames an error that a real receiver would give too.
+    real = check(world, ip, Habits { sees_loops: false })
+    if fate.verdict.outcome is :in_loop {
+      expect real.ending == :out_of_lookups
+    } else {
+      expect_same(gathered, fate.verdict, real)
     }
   }
 }
@@ -83,4 +148,19 @@ test "each address is in one group, with the result that a plain receiver gives 
 
 test "each address of a likely world gets a plain receiver's result" {
   check_groups(worlds.likely(each(0..worlds.seed_count)))
+}
+
+// Without this, a change to the generator could leave the comparisons with nothing hard to compare.
+test "the likely worlds often have each standing, in each family" {
+  var counts = Map<(Standing, Bool), Int>()
+  for seed in 0..worlds.seed_count {
+    world = worlds.likely(seed)
+    for kind in Set.of(world.edges().map(ip => (sender(world, ip).standing, ip is :v4(_)))) {
+      counts.increment(kind)
+    }
+  }
+
+  for standing in Standing.all {
+    for is_v4 in [true, false] { expect (counts.get((standing, is_v4)) else 0) >= 10 }
+  }
 }

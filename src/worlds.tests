@@ -191,16 +191,17 @@ fn likely_choice(edit rng: random.Rng, own: Int) -> Choice {
   host = rng.below(host_count)
   width = Width.all[rng.below(if rng.chance(0.8) { 3 } else { 6 })]
   match rng.below(60) {
-    0..=11 => :ip4(sign, host, width)
-    12..=21 => :ip6(sign, host, width)
-    22..=27 => :a(sign, host, width, rng.between(1, 3))
-    28..=30 => :mx(sign, host, width)
-    31 => :own_a(sign)
-    32 => :own_mx(sign)
-    33..=36 => :nowhere(rng.between(1, 6))
-    37 => if rng.chance(0.5) { :exists } else { :macro }
-    38 => if rng.chance(0.5) { :mistyped } else { :modifier }
-    39 => :all(sign)
+    0..=9 => :ip4(sign, host, width)
+    10..=17 => :ip6(sign, host, width)
+    18..=24 => :a(sign, host, width, rng.between(1, 4))
+    25..=27 => :mx(sign, host, width)
+    28 => :own_a(sign)
+    29 => :own_mx(sign)
+    30..=37 => :nowhere(rng.between(2, 6))
+    38 => :exists
+    39 => :macro
+    40 => if rng.chance(0.5) { :mistyped } else { :modifier }
+    41 => :all(sign)
     else => if own == 3 and rng.chance(0.9) {
       :ip6(sign, host, width)
     } else {
@@ -214,7 +215,7 @@ fn likely_choice(edit rng: random.Rng, own: Int) -> Choice {
 pub fn likely(seed: Int) -> World {
   var rng = random.new(seed), drawn = Drawn { drafts: [Draft { choices: [], redirect: none }; 4] }
   for own, edit draft in drawn.drafts {
-    for _ in 0..rng.between(1, 7) { draft.choices.push(likely_choice(edit rng, own)) }
+    for _ in 0..rng.between(1, 8) { draft.choices.push(likely_choice(edit rng, own)) }
     if rng.chance(0.5) {
       draft.choices.push(:all(if rng.chance(0.5) { :minus } else { :tilde }))
     }
@@ -226,7 +227,7 @@ pub fn likely(seed: Int) -> World {
 }
 
 // How many of the likely worlds each test tries.
-pub const seed_count = 200
+pub const seed_count = 400
 
 pub fn World.zone_file(self) -> Text {
   var lines = @policies.map((domain, terms) => "{domain} {terms.map(term => term.text).join(" ")}")
