@@ -91,6 +91,39 @@ pub fn sender(world: World, ip: Addr) -> Sender {
   }
 }
 
+pub fn target_of(term: Term) -> Text? {
+  if term.meaning is :include(target) | :redirect(target) { target } else { none }
+}
+
+// A term, with the domains that lead to it. Its own is the last.
+pub data Found { term: Term, path: List<Text>, is_read: Bool }
+
+pub fn Found.target(self) -> Text? {
+  if @is_read { target_of(@term) } else { none }
+}
+
+pub fn Found.is_loop(self) -> Bool { @target() is some(target) and @path.has(target) }
+
+pub fn Found.is_broken(self, world: World) -> Bool {
+  @target() is some(target) and not world.policies.has(target)
+}
+
+fn reached_from(world: World, path: [Text]) -> List<Found> {
+  (in_order, unread) = reading_order(world.policies[path[path.size - 1]])
+  var found = in_order.map(term => Found { term, path, is_read: true })
+    + unread.map(term => Found { term, path, is_read: false })
+  for target in Set.of(in_order.filter_map(term => target_of(term))) {
+    if world.policies.has(target) and not path.has(target) {
+      found.append(reached_from(world, path + [target]))
+    }
+  }
+
+  found
+}
+
+// Tries every path that visits no domain twice, whether or not an address would get that far.
+pub fn reached(world: World) -> List<Found> { reached_from(world, [worlds.root]) }
+
 // The networks that one policy lists are reported together, so a group's chain stops short of them.
 pub fn as_grouped(checked: Check) -> Check {
   Check { ..checked, chain: checked.chain.filter(term => term.meaning is not :networks(_)) }
