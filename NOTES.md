@@ -33,7 +33,8 @@
   sender that needs more is still listed as out of lookups, but not as authorized.
 - The numbers in the expanded policy count every term in order. An address that an included policy
   turns down leaves it early, and so may use fewer. Past the budget, a policy that has already been
-  shown isn't shown again, but its lookups are counted.
+  shown isn't shown again, but its lookups are counted. If it's in a loop, they're counted as they
+  were shown, though entering the loop elsewhere may take another number.
 - `--ip` checks an IPv4-mapped address as IPv4. The listed IPv6 ranges make no exception for those.
 - A record that's in the file twice counts once. Records of the obsolete type SPF are skipped, as
   receivers skip them. A line that can't be understood stops the run, with its line number.
