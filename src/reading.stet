@@ -4,7 +4,8 @@ import ./addresses { Family, Span }
 import ./policies { Policy, Step }
 import ./receiver { Outcome, Rules }
 
-pub spec data Answer { outcome: Outcome, lookups: Int }
+// `chain` is the terms, as they're written, that lead to the one that settled it.
+pub spec data Answer { outcome: Outcome, lookups: Int, chain: [Text] }
 
 pub spec fn holds(network: Span, family: Family, ip: Int) -> Bool {
   network.family == family and network.first <= ip <= network.last
@@ -31,17 +32,20 @@ pub spec fn read_steps(
   decreases (max(rules.budget - spent, 0), steps.size)
   claim result.lookups >= spent
 
-  if steps.size == 0 { return Answer { outcome: :no_match, lookups: spent } }
+  if steps.size == 0 {
+    return Answer { outcome: :no_match, lookups: spent, chain: [] }
+  }
+
   step = steps[0]
-  var lookups = spent + cost(step)
-  if lookups > rules.budget { return Answer { outcome: :out_of_lookups, lookups } }
+  var lookups = spent + cost(step), chain: [Text] = [step.text]
+  if lookups > rules.budget { return Answer { outcome: :out_of_lookups, lookups, chain } }
   var is_match = false
   match step.action {
     :all => is_match = true
     :network(network) => is_match = holds(network, family, ip)
     :hosts(networks) => is_match = any network in networks { holds(network, family, ip) }
     :include(target) | :redirect(target) => {
-      if open.has(target) { return Answer { outcome: :in_loop, lookups } }
+      if open.has(target) { return Answer { outcome: :in_loop, lookups, chain } }
       inner = read_steps(
         gathered,
         rules,
@@ -51,22 +55,26 @@ pub spec fn read_steps(
         steps_of(gathered, target),
         lookups,
       )
+      lookups = inner.lookups
+      chain = [step.text] + inner.chain
       if step.action is :redirect(_) or inner.outcome is not :matched(_) | :no_match {
-        return inner
+        return Answer { outcome: inner.outcome, lookups, chain }
       }
 
       is_match = inner.outcome is :matched(:pass)
-      lookups = inner.lookups
     }
-    :broken(_) => return Answer { outcome: :broken, lookups }
-    :invalid(_) => return Answer { outcome: :invalid, lookups }
+    :broken(_) => return Answer { outcome: :broken, lookups, chain }
+    :invalid(_) => return Answer { outcome: :invalid, lookups, chain }
     :unsupported(_) => if not rules.skips_unsupported {
-      return Answer { outcome: :undecided, lookups }
+      return Answer { outcome: :undecided, lookups, chain }
     }
     :other_modifier => {}
   }
 
-  if is_match { return Answer { outcome: :matched(step.qualifier), lookups } }
+  if is_match {
+    return Answer { outcome: :matched(step.qualifier), lookups, chain }
+  }
+
   read_steps(gathered, rules, family, ip, open, steps[1..], lookups)
 }
 

@@ -63,8 +63,14 @@ spec fn Query.answer(self, ip: Int, open: [Size], steps: [policies.Step], spent:
   reading.read_steps(@gathered, @rules, @address.family, ip, open, steps, spent)
 }
 
-pub spec fn Verdict.agrees_with(self, answer: Answer) -> Bool {
-  @outcome == answer.outcome and @lookups == answer.lookups
+spec fn text_at(gathered: [Policy], at: Position) -> Text {
+  reading.steps_of(gathered, at.policy).get(at.step)?.text else ""
+}
+
+pub spec fn Verdict.agrees_with(self, gathered: [Policy], answer: Answer) -> Bool {
+  @outcome == answer.outcome
+    and @lookups == answer.lookups
+    and @chain.map(at => text_at(gathered, at)) == answer.chain
 }
 
 // `open` holds the policies that are being read, ending with this one. Coming back to one of those
@@ -80,7 +86,10 @@ fn read_policy(
   claim query.address.number <= same_until <= old same_until
   claim every ip: Int {
     if query.address.number <= ip <= same_until {
-      result.agrees_with(query.answer(ip, open, reading.steps_of(query.gathered, policy), spent))
+      result.agrees_with(
+        query.gathered,
+        query.answer(ip, open, reading.steps_of(query.gathered, policy), spent),
+      )
     }
   }
 
@@ -152,7 +161,7 @@ pub spec fn tile(ranges: [Range], span: Span, last: Int) -> Bool {
 pub spec fn Range.is_right(self, gathered: [Policy], rules: Rules) -> Bool {
   every ip: Int {
     if @span.first <= ip <= @span.last {
-      @verdict.agrees_with(reading.answer(gathered, rules, @span.family, ip))
+      @verdict.agrees_with(gathered, reading.answer(gathered, rules, @span.family, ip))
     }
   }
 }
