@@ -81,3 +81,53 @@ pub spec fn read_steps(
 pub spec fn answer(gathered: [Policy], rules: Rules, family: Family, ip: Int) -> Answer {
   read_steps(gathered, rules, family, ip, [0], steps_of(gathered, 0), 0)
 }
+
+// A step of a policy. The index after its last step stands for its end.
+pub spec data Place { policy: Size, index: Int }
+
+pub spec fn step_at(gathered: [Policy], place: Place) -> Step? {
+  steps_of(gathered, place.policy).get(place.index)
+}
+
+// Lists all that's looked at for one address, from `start` on. It stops where the address is
+// settled, so it has neither the terms after a match nor the policies that only they lead to.
+pub spec fn places_read(
+  gathered: [Policy],
+  rules: Rules,
+  family: Family,
+  ip: Int,
+  open: [Size],
+  start: Place,
+  spent: Int,
+) -> [Place] {
+  decreases (
+    max(rules.budget - spent, 0),
+    max(steps_of(gathered, start.policy).size - start.index, 0),
+  )
+
+  step = step_at(gathered, start) else return [start]
+  inside = if step.action is :include(target) | :redirect(target)
+      and spent < rules.budget
+      and not open.has(target) {
+    places_read(
+      gathered,
+      rules,
+      family,
+      ip,
+      open + [target],
+      Place { policy: target, index: 0 },
+      spent + 1,
+    )
+  } else {
+    []
+  }
+
+  alone = read_steps(gathered, rules, family, ip, open, [step], spent)
+  if alone.outcome is not :no_match or step.action is :redirect(_) { return [start] + inside }
+  next = Place { policy: start.policy, index: start.index + 1 }
+  [start] + inside + places_read(gathered, rules, family, ip, open, next, alone.lookups)
+}
+
+pub spec fn all_places_read(gathered: [Policy], rules: Rules, family: Family, ip: Int) -> [Place] {
+  places_read(gathered, rules, family, ip, [0], Place { policy: 0, index: 0 }, 0)
+}

@@ -29,6 +29,19 @@ test "nothing later in the policy fails an address that has matched" {
   expect result_for("192.0.2.1", lines) == (:matched(:pass), 1)
 }
 
+test "a match stands when a policy that's only included after it changes" {
+  later = each("-all", spend(11), "include:gone.test", "include:a.test", "redirect=c.test", "oops")
+  lines = [
+    "a.test include:b.test include:later.test"[..],
+    "b.test include:c.test include:later.test",
+    "c.test ip4:192.0.2.1 include:later.test",
+    "later.test {later}"[..],
+  ]
+  verdict = verdict_for("192.0.2.1", lines[..each(3, 4)])
+  expect (verdict.outcome, verdict.lookups) == (:matched(:pass), 2)
+  expect verdict.chain.map(at => at.step) == [0, 0, 0]
+}
+
 test "nested includes share the budget, and a policy that's reached twice costs twice" {
   lines = [
     "a.test include:b.test include:c.test ip4:192.0.2.1 a -all",
