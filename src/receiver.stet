@@ -33,7 +33,7 @@ data Query { gathered: [Policy], rules: Rules, address: Address }
 fn is_in(network: Span, address: Address, edit same_until: i128) -> Bool {
   proved require address.number <= same_until
   claim address.number <= same_until <= old same_until
-  claim every ip: Int {
+  claim every ip: i128 {
     if address.number <= ip <= same_until { result == holds(network, address.family, ip) }
   }
 
@@ -46,7 +46,7 @@ fn is_in(network: Span, address: Address, edit same_until: i128) -> Bool {
 fn is_in_any(networks: [Span], address: Address, edit same_until: i128) -> Bool {
   proved require address.number <= same_until
   claim address.number <= same_until <= old same_until
-  claim every ip: Int {
+  claim every ip: i128 {
     if address.number <= ip <= same_until {
       result == any network in networks { holds(network, address.family, ip) }
     }
@@ -84,7 +84,7 @@ fn read_policy(
 ) -> Verdict {
   proved require query.address.number <= same_until
   claim query.address.number <= same_until <= old same_until
-  claim every ip: Int {
+  claim every ip: i128 {
     if query.address.number <= ip <= same_until {
       result.agrees_with(
         query.gathered,
@@ -97,7 +97,7 @@ fn read_policy(
   steps = query.gathered[policy].steps
   for index, step in steps {
     invariant query.address.number <= same_until <= old same_until
-    invariant every ip: Int {
+    invariant every ip: i128 {
       if query.address.number <= ip <= same_until {
         query.answer(ip, open, steps, spent) == query.answer(ip, open, steps[index..], lookups)
       }
@@ -158,8 +158,9 @@ pub spec fn tile(ranges: [Range], span: Span, last: Int) -> Bool {
     and (every range in ranges { range.span.family == span.family })
 }
 
+// `every ip: Int` would cover just 64 bits, and so leave out nearly all of IPv6.
 pub spec fn Range.is_right(self, gathered: [Policy], rules: Rules) -> Bool {
-  every ip: Int {
+  every ip: i128 {
     if @span.first <= ip <= @span.last {
       @verdict.agrees_with(gathered, reading.answer(gathered, rules, @span.family, ip))
     }
