@@ -171,9 +171,18 @@ pub spec fn Range.is_right(self, gathered: [Policy], rules: Rules) -> Bool {
 pub fn trace(gathered: [Policy], rules: Rules, span: Span) -> List<Range> {
   claim tile(result, span, span.last)
   claim every range in result { range.is_right(gathered, rules) }
+  claim every ip: i128 {
+    result.count(range => holds(range.span, span.family, ip))
+      == if holds(span, span.family, ip) { 1 } else { 0 }
+  }
 
   var ranges = List<Range>(), first = span.first
   loop {
+    invariant every ip: i128 {
+      ranges.count(range => holds(range.span, span.family, ip))
+        == if span.first <= ip < first { 1 } else { 0 }
+    }
+
     var last = span.last
     query = Query { gathered, rules, address: Address { family: span.family, number: first } }
     verdict = read_policy(query, 0, [0], 0, edit last)

@@ -5,6 +5,7 @@ import ./expansion
 import ./loops
 import ./policies { Policy, lookup_budget }
 import ./problems { Problem }
+import ./reading
 import ./sender_text
 import ./senders { Group, Standing }
 
@@ -141,19 +142,25 @@ pub fn on_policy(gathered: [Policy], is_full: Bool) -> Report {
 
 // Reports on one sender. The status is sound if it passes, whatever is wrong later in the policy.
 pub fn on_address(gathered: [Policy], sender: addr.Addr) -> Report {
+  spec checked = addresses.Address.of(sender.unmapped())
+  spec outcome = senders.real_answer(gathered, checked.family, checked.number).outcome
+  claim (result.status.exit_code == 0) == (outcome is :matched(:pass))
+  claim (result.status.exit_code == 3) == (outcome is :undecided)
+
   // A receiver checks ::ffff:192.0.2.1 as 192.0.2.1 (RFC 7208, section 5).
   address = addresses.Address.of(sender.unmapped())
-  var report = Report { lines: [], status: :sound }
   only = Span { family: address.family, first: address.number, last: address.number }
-  senders.each_fate(gathered, only, (span, fate) => {
-    details = sender_text.describe_fate(gathered, fate, policies.has_unsupported(gathered))
-    report.lines = ["SPF result for {gathered[0].domain}"] + entry([span.describe()], details)
-    report.status = match fate.verdict.outcome {
+  [part] = senders.fates(gathered, only) else panic("one address has one fate")
+  prove reading.holds(only, only.family, address.number)
+  prove reading.holds(part.span, only.family, address.number)
+  prove part.fate.is_right(gathered, only.family, address.number)
+  details = sender_text.describe_fate(gathered, part.fate, policies.has_unsupported(gathered))
+  Report {
+    lines: ["SPF result for {gathered[0].domain}"] + entry([only.describe()], details),
+    status: match part.fate.verdict.outcome {
       :matched(:pass) => :sound
       :undecided => :undecided
       :matched(_) | :no_match | :out_of_lookups | :in_loop | :broken | :invalid => :faulty
-    }
-  })
-
-  report
+    },
+  }
 }

@@ -1,6 +1,7 @@
 // Sorts every sending address into groups that fare the same way, for the same reason.
 import ./addresses { Family, Span }
 import ./policies { Policy, lookup_budget }
+import ./reading { Answer, holds }
 import ./receiver { Rules, Verdict }
 
 // When an address runs out of lookups or meets an unsupported term, the policy is read on by these
@@ -8,6 +9,7 @@ import ./receiver { Rules, Verdict }
 pub const what_if_rules = Rules { budget: 100, skips_unsupported: true }
 
 pub data Fate { verdict: Verdict, what_if: Verdict? = none }
+pub data Part { span: Span, fate: Fate }
 pub data Group { fate: Fate, spans: List<Span> }
 
 // In the report's order. An authorized sender is one that would pass if it had enough lookups.
@@ -31,17 +33,59 @@ pub fn Fate.standing(self) -> Standing {
   }
 }
 
-// Calls `handle` on each range of `span`, in order.
-pub fn each_fate(gathered: [Policy], span: Span, handle: fn(Span, Fate)) {
-  for range in receiver.trace(gathered, Rules {}, span) {
+// The budgets are spelled out in these two, so that the claims don't take them from the code.
+pub spec fn real_answer(gathered: [Policy], family: Family, ip: Int) -> Answer {
+  reading.answer(gathered, Rules { budget: 10, skips_unsupported: false }, family, ip)
+}
+
+pub spec fn meant_answer(gathered: [Policy], family: Family, ip: Int) -> Answer {
+  reading.answer(gathered, Rules { budget: 100, skips_unsupported: true }, family, ip)
+}
+
+pub spec fn Fate.is_right(self, gathered: [Policy], family: Family, ip: Int) -> Bool {
+  real = real_answer(gathered, family, ip)
+  @verdict.agrees_with(gathered, real)
+    and (@what_if is not none) == (real.outcome is :out_of_lookups | :undecided)
+    and if @what_if is some(meant) {
+      meant.agrees_with(gathered, meant_answer(gathered, family, ip))
+    }
+}
+
+pub spec fn Part.is_right(self, gathered: [Policy]) -> Bool {
+  every ip: i128 {
+    if holds(@span, @span.family, ip) { @fate.is_right(gathered, @span.family, ip) }
+  }
+}
+
+// Cuts `span` into parts, in order, each with the fate of all of its addresses.
+pub fn fates(gathered: [Policy], span: Span) -> List<Part> {
+  claim every part in result { part.span.family == span.family and part.is_right(gathered) }
+  claim every ip: i128 {
+    result.count(part => holds(part.span, span.family, ip))
+      == if holds(span, span.family, ip) { 1 } else { 0 }
+  }
+
+  var parts = List<Part>()
+  ranges = receiver.trace(gathered, Rules {}, span)
+  for index, range in ranges {
+    invariant every part in parts { part.span.family == span.family and part.is_right(gathered) }
+    invariant every ip: i128 {
+      parts.count(part => holds(part.span, span.family, ip))
+        == ranges[..index].count(done => holds(done.span, span.family, ip))
+    }
+
     if range.verdict.outcome is :out_of_lookups | :undecided {
-      for part in receiver.trace(gathered, what_if_rules, range.span) {
-        handle(part.span, Fate { verdict: range.verdict, what_if: part.verdict })
-      }
+      pieces = receiver.trace(gathered, what_if_rules, range.span)
+      parts.append(pieces.map(piece => Part {
+        span: piece.span,
+        fate: Fate { verdict: range.verdict, what_if: piece.verdict },
+      }))
     } else {
-      handle(range.span, Fate { verdict: range.verdict })
+      parts.push(Part { span: range.span, fate: Fate { verdict: range.verdict } })
     }
   }
+
+  parts
 }
 
 // Drops a chain's final ip4 or ip6 term, so that the networks that one policy lists share a group.
@@ -66,14 +110,15 @@ fn add_span(edit spans: List<Span>, span: Span) {
 pub fn groups(gathered: [Policy]) -> List<Group> {
   var by_fate = Map<Fate, List<Span>>()
   for family in Family.all {
-    each_fate(gathered, family.everything(), (span, fate) => {
+    for part in fates(gathered, family.everything()) {
+      fate = part.fate
       shared = Fate {
         verdict: without_network(gathered, fate.verdict),
         what_if: fate.what_if.map(verdict => without_network(gathered, verdict)),
       }
 
-      add_span(edit by_fate.get_or_insert(shared, []), span)
-    })
+      add_span(edit by_fate.get_or_insert(shared, []), part.span)
+    }
   }
 
   by_fate.map((fate, spans) => Group { fate, spans }).sorted_by(group => {
