@@ -48,6 +48,25 @@ pub proof fn only_the_lookups_needed_count(
   }
 }
 
+// Skipping unsupported terms makes no difference to an address that doesn't meet one.
+pub proof fn skipping_changes_only_the_undecided(
+  gathered: [Policy],
+  budget: u8,
+  family: Family,
+  ip: Int,
+  open: [Size],
+  steps: [Step],
+  spent: Int,
+) {
+  decreases (max(budget - spent, 0), steps.size)
+
+  spec strict =
+    read_steps(gathered, Rules { budget, skips_unsupported: false }, family, ip, open, steps, spent)
+  spec lax =
+    read_steps(gathered, Rules { budget, skips_unsupported: true }, family, ip, open, steps, spent)
+  claim if strict.outcome is not :undecided { lax == strict }
+}
+
 // If the policies can be ranked so that each leads only to higher ones, there's no real loop. Then
 // no address is said to meet one, however often a policy is reached.
 pub proof fn no_false_loop(

@@ -1,6 +1,7 @@
 // Sorts every sending address into groups that fare the same way, for the same reason.
 import ./addresses { Family, Span }
 import ./policies { Policy, lookup_budget }
+import ./promises
 import ./reading { Answer, holds }
 import ./receiver { Rules, Verdict }
 
@@ -88,6 +89,47 @@ pub fn fates(gathered: [Policy], span: Span) -> List<Part> {
   parts
 }
 
+// Says which heading an address belongs under, from the two answers alone.
+pub spec fn standing_of(gathered: [Policy], family: Family, ip: Int) -> Standing {
+  meant = meant_answer(gathered, family, ip)
+  is_authorized = meant.outcome is :matched(:pass)
+  match real_answer(gathered, family, ip).outcome {
+    :out_of_lookups => if is_authorized { :starved } else { :out_of_lookups }
+    :undecided => if is_authorized and meant.lookups > 10 { :at_risk } else { :undecided }
+    :in_loop | :broken | :invalid => :in_error
+    :matched(_) | :no_match => :answered
+  }
+}
+
+// An address that ran out needs more than ten lookups however far it's read on.
+proof fn reading_on_costs_more(gathered: [Policy], family: Family, ip: Int) {
+  claim if real_answer(gathered, family, ip).outcome is :out_of_lookups {
+    meant_answer(gathered, family, ip).lookups > 10
+  }
+
+  steps = reading.steps_of(gathered, 0)
+  lax = Rules { budget: 10, skips_unsupported: true }
+  promises.skipping_changes_only_the_undecided(gathered, 10, family, ip, [0], steps, 0)
+  promises.only_the_lookups_needed_count(gathered, lax, what_if_rules, family, ip, [0], steps, 0)
+}
+
+spec fn has_result(verdict: Verdict, answer: Answer) -> Bool {
+  verdict.outcome == answer.outcome and verdict.lookups == answer.lookups
+}
+
+// This is `is_right` without the chains, which a group shortens, and with the heading.
+pub spec fn Fate.suits(self, gathered: [Policy], family: Family, ip: Int) -> Bool {
+  real = real_answer(gathered, family, ip)
+  has_result(@verdict, real)
+    and (@what_if is not none) == (real.outcome is :out_of_lookups | :undecided)
+    and (if @what_if is some(meant) { has_result(meant, meant_answer(gathered, family, ip)) })
+    and @standing() == standing_of(gathered, family, ip)
+}
+
+pub spec fn times_listed(spans: [Span], family: Family, ip: Int) -> Int {
+  spans.count(span => holds(span, family, ip))
+}
+
 // Drops a chain's final ip4 or ip6 term, so that the networks that one policy lists share a group.
 fn without_network(gathered: [Policy], verdict: Verdict) -> Verdict {
   if verdict.chain.last() is some(at) and gathered[at.policy].steps[at.step].action is :network(_) {
@@ -97,8 +139,37 @@ fn without_network(gathered: [Policy], verdict: Verdict) -> Verdict {
   verdict
 }
 
+fn Part.shared_fate(self, gathered: [Policy]) -> Fate {
+  proved require @is_right(gathered)
+  claim every family: Family {
+    every ip: i128 {
+      if holds(@span, family, ip) { result.suits(gathered, family, ip) }
+    }
+  }
+
+  prove every ip: i128 {
+    if real_answer(gathered, @span.family, ip).outcome is :out_of_lookups {
+      meant_answer(gathered, @span.family, ip).lookups > 10
+    }
+  } by {
+    reading_on_costs_more(gathered, @span.family, ip)
+  }
+
+  Fate {
+    verdict: without_network(gathered, @fate.verdict),
+    what_if: @fate.what_if.map(verdict => without_network(gathered, verdict)),
+  }
+}
+
 // Spans arrive in order, so only the last one can touch the new one.
 fn add_span(edit spans: List<Span>, span: Span) {
+  claim every family: Family {
+    every ip: i128 {
+      times_listed(spans, family, ip)
+        == times_listed(old spans, family, ip) + if holds(span, family, ip) { 1 } else { 0 }
+    }
+  }
+
   if spans.last() is some(last) and last.family == span.family and last.last + 1 == span.first {
     spans[spans.size - 1] = Span { ..last, last: span.last }
   } else {
@@ -106,22 +177,62 @@ fn add_span(edit spans: List<Span>, span: Span) {
   }
 }
 
+pub spec fn is_address(family: Family, ip: Int) -> Bool { family is :v6 or 0 <= ip < 1 << 32 }
+
 // The groups are in order of how many lookups they take, with those that pass first.
 pub fn groups(gathered: [Policy]) -> List<Group> {
-  var by_fate = Map<Fate, List<Span>>()
-  for family in Family.all {
-    for part in fates(gathered, family.everything()) {
-      fate = part.fate
-      shared = Fate {
-        verdict: without_network(gathered, fate.verdict),
-        what_if: fate.what_if.map(verdict => without_network(gathered, verdict)),
-      }
-
-      add_span(edit by_fate.get_or_insert(shared, []), part.span)
+  claim every family: Family {
+    every ip: i128 {
+      result.sum(group => times_listed(group.spans, family, ip))
+        == if is_address(family, ip) { 1 } else { 0 }
     }
   }
 
-  by_fate.map((fate, spans) => Group { fate, spans }).sorted_by(group => {
+  claim every group in result {
+    every family: Family {
+      every ip: i128 {
+        if times_listed(group.spans, family, ip) > 0 { group.fate.suits(gathered, family, ip) }
+      }
+    }
+  }
+
+  var by_fate = Map<Fate, List<Span>>()
+  parts = fates(gathered, Family.v4.everything()) + fates(gathered, Family.v6.everything())
+  for index, part in parts {
+    invariant every family: Family {
+      every ip: i128 {
+        by_fate.values().sum(spans => times_listed(spans, family, ip))
+          == parts[..index].count(done => holds(done.span, family, ip))
+      }
+    }
+
+    invariant every fate, spans in by_fate {
+      every family: Family {
+        every ip: i128 {
+          if times_listed(spans, family, ip) > 0 { fate.suits(gathered, family, ip) }
+        }
+      }
+    }
+
+    add_span(edit by_fate.get_or_insert(part.shared_fate(gathered), []), part.span)
+  }
+
+  found = by_fate.map((fate, spans) => Group { fate, spans })
+  prove every family: Family {
+    every ip: i128 {
+      parts.count(part => holds(part.span, family, ip))
+        == if is_address(family, ip) { 1 } else { 0 }
+    }
+  }
+
+  prove every family: Family {
+    every ip: i128 {
+      found.sum(group => times_listed(group.spans, family, ip))
+        == by_fate.values().sum(spans => times_listed(spans, family, ip))
+    }
+  }
+
+  found.sorted_by(group => {
     meant = group.fate.what_if else group.fate.verdict
     (group.fate.verdict.lookups, meant.lookups, meant.outcome is not :matched(:pass))
   })
