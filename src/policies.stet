@@ -49,6 +49,22 @@ pub fn Action.target(self) -> Size? {
   if self is :include(policy) | :redirect(policy) { policy } else { none }
 }
 
+// The step at this position is an include or a redirect of the policy `target`.
+pub spec fn leads_to(gathered: [Policy], at: Position, target: Int) -> Bool {
+  at.policy < gathered.size
+    and gathered[at.policy].steps.get(at.step)?.action is some(:include(number) | :redirect(number))
+    and number == target
+}
+
+// Each policy but the domain's own is reached by a real step of an earlier one.
+pub spec fn is_linked(gathered: [Policy]) -> Bool {
+  gathered.size > 0 and gathered[0].reached_by is none and every number in 1..gathered.size {
+    gathered[number].reached_by is some(at)
+      and at.policy < number
+      and leads_to(gathered, at, number)
+  }
+}
+
 pub fn has_unsupported(gathered: [Policy]) -> Bool {
   gathered.any(policy => policy.steps.any(step => step.action is :unsupported(_)))
 }
@@ -136,6 +152,13 @@ fn Search.action_of(
   at: Position,
   edit notes: List<Text>,
 ) -> Action {
+  claim identical(@found, old @found)
+    or (@found.size == (old @found).size + 1
+      and identical(@found[..@found.size - 1], old @found)
+      and @found[@found.size - 1].reached_by == at
+      and @found[@found.size - 1].steps.is_empty()
+      and result.target() == (old @found).size)
+
   own_domain = @found[at.policy].domain
   match meaning {
     :all => :all
@@ -152,9 +175,19 @@ fn Search.action_of(
   }
 }
 
+spec fn is_unfilled_from(found: [Policy], first: Int) -> Bool {
+  every number, policy in found { number < first or policy.steps.is_empty() }
+}
+
 fn Search.fill_in(edit self, zone: Zone, number: Size) {
+  proved require number < @found.size and is_linked(@found) and is_unfilled_from(@found, number)
+  claim is_linked(@found) and is_unfilled_from(@found, number + 1)
+
   record = spf.parse(@records[number])
   for index, term in record.terms {
+    invariant is_linked(@found) and is_unfilled_from(@found, number + 1)
+    invariant number < @found.size and @found[number].steps.size == index
+
     var notes = List<Text>()
     action = @action_of(zone, term.meaning, Position { policy: number, step: index }, edit notes)
     edit policy = @found[number]
@@ -170,9 +203,13 @@ fn Search.fill_in(edit self, zone: Zone, number: Size) {
 
 // The domain's own policy is first, and the rest are in order of how many steps away they are.
 pub fn gather(zone: Zone, domain: Str) -> List<Policy> {
+  claim if succeeds { is_linked(result) }
+
   var search = Search {}, next = 0
   _ = search.number_of(zone, dns.canonical(domain), none)
   while next < search.found.size {
+    invariant is_linked(search.found) and is_unfilled_from(search.found, next)
+
     search.fill_in(zone, next)
     next += 1
   }

@@ -2,7 +2,7 @@
 // an address would get that far.
 import ./chains
 import ./loops
-import ./policies { Policy, Position }
+import ./policies { Policy, Position, is_linked }
 
 pub table Kind | heading: Str                    | singular: Str                | plural: Str {
   in_loop      | "Loops"                         | "loop"                       | "loops"
@@ -12,11 +12,15 @@ pub table Kind | heading: Str                    | singular: Str                
   warning      | "Warnings"                      | "warning"                    | "warnings"
 }
 
-pub data Problem { kind: Kind, chain: Text, message: Text }
+// `lead` is the chain to the policy that has the term.
+pub data Problem { kind: Kind, lead: List<Position>, term: Text, message: Text }
+
+pub fn Problem.chain(self, gathered: [Policy]) -> Text {
+  "{chains.describe(gathered, @lead)} -> {@term}"
+}
 
 fn problem_at(gathered: [Policy], policy: Size, term: Str, kind: Kind, message: Str) -> Problem {
-  lead = chains.describe(gathered, chains.to_policy(gathered, policy))
-  Problem { kind, chain: "{lead} -> {term}", message }
+  Problem { kind, lead: chains.to_policy(gathered, policy), term, message }
 }
 
 fn invalid_message(reason: Str) -> Text {
@@ -25,12 +29,36 @@ fn invalid_message(reason: Str) -> Text {
 
 fn loop_problem(gathered: [Policy], chain: [Position]) -> Problem {
   last = chain[chain.size - 1]
-  start = gathered[last.policy].steps[last.step].action.target() else panic("a loop closes")
+  step = gathered[last.policy].steps[last.step]
+  start = step.action.target() else panic("a loop closes")
   message = "this leads back to {gathered[start].domain}"
-  Problem { kind: :in_loop, chain: chains.describe(gathered, chain), message }
+  Problem { kind: :in_loop, lead: chain[..chain.size - 1], term: step.text, message }
+}
+
+// If this step of the policy is broken, it's listed with its reason and a chain that leads there.
+pub spec fn shows_if_broken(
+  gathered: [Policy],
+  found: [Problem],
+  policy: Size,
+  step: policies.Step,
+) -> Bool {
+  if step.action is :broken(reason) {
+    any problem in found {
+      problem.kind is :broken
+        and problem.term == step.text
+        and problem.message == reason
+        and chains.is_real(gathered, problem.lead, policy)
+    }
+  }
 }
 
 pub fn find(gathered: [Policy], found_loops: loops.Loops) -> List<Problem> {
+  claim if is_linked(gathered) {
+    every number, policy in gathered {
+      every step in policy.steps { shows_if_broken(gathered, result, number, step) }
+    }
+  }
+
   var found = found_loops.chains.map(chain => loop_problem(gathered, chain))
   for number, policy in gathered {
     for step in policy.steps {

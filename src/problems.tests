@@ -2,7 +2,7 @@ import ./fixtures { policies_of }
 
 fn found_in(lines: [Str]) -> List<(Kind, Text)> {
   gathered = policies_of(lines)
-  find(gathered, loops.find(gathered, none)).map(problem => (problem.kind, problem.chain))
+  find(gathered, loops.find(gathered, none)).map(problem => (problem.kind, problem.chain(gathered)))
 }
 
 test "each term that names a missing policy is shown with its chain" {

@@ -91,13 +91,13 @@ fn entry(subjects: [Text], details: [Text]) -> List<Text> {
   subjects.map(subject => "  {subject}") + details.map(detail => "      {detail}")
 }
 
-fn add_problems(edit lines: List<Text>, found: [Problem]) {
+fn add_problems(edit lines: List<Text>, gathered: [Policy], found: [Problem]) {
   for kind in problems.Kind.all {
     of_kind = found.filter(problem => problem.kind == kind)
     add_section(
       edit lines,
       kind.heading,
-      of_kind.flat_map(problem => entry([problem.chain], [problem.message])),
+      of_kind.flat_map(problem => entry([problem.chain(gathered)], [problem.message])),
     )
   }
 }
@@ -135,7 +135,7 @@ pub fn on_policy(gathered: [Policy], is_full: Bool) -> Report {
     + problems_summary(found, found_loops.is_complete)
   var lines = ["SPF report for {gathered[0].domain}"] + entry(summary, [])
   add_section(edit lines, tree_heading, expanded.lines)
-  add_problems(edit lines, found)
+  add_problems(edit lines, gathered, found)
   add_senders(edit lines, gathered, groups, is_full)
   Report { lines, status: status_of(found, groups) }
 }
