@@ -56,6 +56,7 @@ test "a record that can't be understood is refused with its line" {
     "a.test AAAA 192.0.2.1",
     "a.test MX mail.test",
     "a.test CNAME c.test",
+    "c.test CNAME",
     "  1st.test TXT text",
     "@ TXT text",
     "$INCLUDE other.zone",

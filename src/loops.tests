@@ -11,6 +11,13 @@ test "a loop is shown with the chain that leads to it" {
     == ["a.test -> include:b.test -> include:c.test -> redirect=b.test"]
 }
 
+test "a loop is found through an alias or a wildcard" {
+  expect described([
+    "a.test include:x.b.test",
+    each("x.b.test CNAME a.test", "*.b.test CNAME a.test"),
+  ]) == ["a.test -> include:x.b.test -> include:x.b.test"]
+}
+
 test "a policy that's reached twice isn't a loop, and nor is a term that's never read" {
   expect described([
     "a.test include:b.test include:c.test include:c.test",

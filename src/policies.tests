@@ -63,6 +63,12 @@ test "terms that find nothing or are never read get warnings" {
   ]
 }
 
+test "a host behind a loop of CNAMEs matches nobody, and the warning says why" {
+  policy = policies_of(["a.test a:b.test", "b.test CNAME b.test"])[0]
+  expect networks(policy.steps[0]).is_empty()
+  expect warnings(policy)[0] == "a:b.test: its CNAME records form a loop: b.test -> b.test"
+}
+
 test "an mx with more than ten hosts gets a warning" {
   host_count = each(10, 11)
   hosts = List.filled_by(host_count, n => "a.test MX 1 m{n}.a.test")

@@ -96,3 +96,18 @@ test "the total is exact only if every term could be followed" {
   expect report_on(["a.test a {term}"[..]]).lines[1]
     == "  Reading the whole policy takes {total} lookups. A receiver allows 10."
 }
+
+test "a total that's too large to count isn't given as a number" {
+  lines = List.filled_by(70, n => "p{n}.test include:p{n + 1}.test include:p{n + 1}.test")
+  expect report_on(lines.map(line => line[..])).lines[1]
+    == "  Reading the whole policy takes too many lookups to count. A receiver allows 10."
+}
+
+test "each family has its own rest" {
+  expect report_on(["a.test ip4:192.0.2.1 ip6:::1 ~ip6:::/0 -all"]).text().ends_with("""
+      every IPv4 address that isn't in another range of this report (2 ranges)
+          fail after 0 lookups, by a.test -> -all
+      every IPv6 address that isn't in another range of this report (2 ranges)
+          softfail after 0 lookups, by a.test
+    """)
+}

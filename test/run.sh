@@ -27,3 +27,9 @@ expect_text err 'no such file or folder'
 
 expect_exit 0 "$PROGRAM" --help
 expect_text out usage
+
+# A report that couldn't be written mustn't look like a sound one.
+if [ -w /dev/full ]; then
+  expect_exit 2 sh -c '"$PROGRAM" a.test sound.zone > /dev/full'
+  expect_text err 'the report is incomplete'
+fi
