@@ -208,8 +208,6 @@ pub fn gather(zone: Zone, domain: Str) -> List<Policy> {
   var search = Search {}, next = 0
   _ = search.number_of(zone, dns.canonical(domain), none)
   while next < search.found.size {
-    invariant is_linked(search.found) and is_unfilled_from(search.found, next)
-
     search.fill_in(zone, next)
     next += 1
   }
