@@ -60,9 +60,10 @@ fn Tree.walk(edit self, world: World, path: [Text]) {
 fn count_shown(lines: [Text]) -> Int {
   var count = 0
   for line in lines {
-    number = line[..4].trim().to_int() else continue
+    label = line.trim().cut(' ').0
+    number = label.trim_suffix("!").to_int() else continue
     count += 1
-    expect number == count and (line[4] == '!') == (count > 10)
+    expect number == count and label.ends_with("!") == (count > 10)
     if line.cut_text("[shown above, with ").1 is some(rest) {
       count += rest.cut(' ').0.replace(",", "").to_int() else panic("a count")
     }
@@ -135,6 +136,14 @@ test "the expanded policy is a plain walk's, and its total is a receiver's" (dra
 
 test "the expanded policy of a likely world is a plain walk's" {
   check_tree(worlds.likely(each(0..worlds.seed_count)))
+}
+
+test "a number may be wider than its column" {
+  include = Term { text: "include:d1.test", meaning: :include("d1.test") }
+  exists = Term { text: "exists:e.test", meaning: :unsupported }
+  policies: Map<Text, List<Term>> =
+    Map.of_pairs([("d0.test", List.filled(49, include)), ("d1.test", List.filled(208, exists))])
+  check_tree(World { policies })
 }
 
 type Weight = Int where 0 <= it <= 3
