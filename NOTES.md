@@ -7,6 +7,9 @@
   term as a problem, and says that a strict receiver rejects the whole record.
 - **Should the RFC's two other limits count?** They are two lookups that find nothing, and ten hosts
   for one `mx`. SPEC.md gives only the limit of ten terms, so these get warnings and fail nobody.
+- **May the report leave loops out unless `--full` is given?** SPEC.md says that every loop is shown,
+  but a dozen policies that include each other have over a hundred million. So it lists 100 among
+  the same policies, says that there are more, and lists them all with `--full`.
 
 ## Rules that must always hold
 1. An address that matches within ten lookups is never reported as failing because of something
@@ -30,7 +33,8 @@
   of lookups, since a receiver would stop before it looked.
 - An address that enters a loop is reported as meeting the loop, and not as running out of lookups.
 - To say what a policy meant for an address that ran out, it's read on for up to 100 lookups. A
-  sender that needs more is still listed as out of lookups, but not as authorized.
+  sender that needs more is still listed as out of lookups, but not as authorized. Reading on passes
+  over unsupported terms, so a sender that ran out may be called authorized on that stated condition.
 - The numbers in the expanded policy count every term in order. An address that an included policy
   turns down leaves it early, and so may use fewer. Past the budget, a policy that has already been
   shown isn't shown again, but its lookups are counted. If it's in a loop, they're counted as they
