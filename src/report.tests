@@ -62,6 +62,11 @@ test "the summary and the status say who runs out of lookups" {
   expect report.lines.has("  {summary}") and report.status == status
 }
 
+test "the summary doesn't say that nobody runs out when addresses enter a loop" {
+  expect report_on(["a.test ip4:192.0.2.1 include:a.test -all"]).lines[2]
+    == "  Some addresses enter a loop, which a receiver follows until it runs out of lookups."
+}
+
 test "the gaps between networks take one line, except in the full report" {
   lines = ["a.test ip4:192.0.2.0/24 -all"]
   expect report_on(lines).text().ends_with("""
