@@ -65,6 +65,10 @@ fn check(world: World, ip: Addr, habits: Habits) -> Check {
   check_host(world, habits, [worlds.root], ip, 0)
 }
 
+pub fn real_check(world: World, ip: Addr) -> Check {
+  check(world, ip, Habits { sees_loops: false })
+}
+
 // `meant` is what the policy says when it's read on, for an address that got no answer.
 pub data Sender { actual: Check, meant: Check?, standing: Standing }
 
@@ -166,7 +170,7 @@ fn check_groups(world: World) {
     }
 
     // Noticing a loop only renames an error that a real receiver would give too.
-    real = check(world, ip, Habits { sees_loops: false })
+    real = real_check(world, ip)
     if fate.verdict.outcome is :in_loop {
       expect real.ending == :out_of_lookups
     } else {

@@ -161,6 +161,11 @@ fn check_report(world: World, is_full: Bool) {
   expect printed.sections.keys().last_items(ranges.size) == ranges.keys()
   expect printed.summary[1..].filter(line => not line.starts_with("Found "))
     == senders_summary(ranges)
+
+  // Whatever the headings are, the all-clear is given just when it's true at a real receiver.
+  endings = world.edges().map(ip => model.real_check(world, ip).ending)
+  expect printed.summary.has("No address runs out of lookups.")
+    == endings.all(ending => ending is not :out_of_lookups | :undecided)
 }
 
 fn check_one_address(world: World, ip: Addr) {
