@@ -14,8 +14,8 @@
 ## Rules that must always hold
 1. An address that matches within ten lookups is never reported as failing because of something
    later in the policy.
-2. An address is reported as out of lookups exactly when it needs an eleventh. Nested includes share
-   the one budget.
+2. An address is reported as out of lookups exactly when it needs an eleventh before it meets a loop.
+   Nested includes share the one budget.
 3. A policy that is reached twice costs twice, and isn't called a loop.
 4. Every real loop and every missing include is shown with the chain that leads there, even if it
    lies beyond the budget.
@@ -31,7 +31,8 @@
   CNAMEs. An `a` or `mx` that finds nothing costs its lookup, matches nobody and gets a warning.
 - A broken, looping or unsupported term costs one lookup. If that's the eleventh, the address is out
   of lookups, since a receiver would stop before it looked.
-- An address that enters a loop is reported as meeting the loop, and not as running out of lookups.
+- An address that enters a loop is listed as meeting the loop, and not as running out of lookups. A
+  receiver would go round until it did, so the summary doesn't then say that no address runs out.
 - To say what a policy meant for an address that ran out, it's read on for up to 100 lookups. A
   sender that needs more is still listed as out of lookups, but not as authorized. Reading on passes
   over unsupported terms, so a sender that ran out may be called authorized on that stated condition.

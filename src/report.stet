@@ -58,10 +58,14 @@ fn senders_summary(groups: [Group]) -> List<Text> {
     lines.push("{ranges_run_out(starved)}.")
   } else if range_count(groups, :out_of_lookups) > 0 {
     lines.push("Some addresses run out of lookups.")
-  } else if groups.all(group => group.fate.verdict.outcome is not :undecided) {
-    lines.push("No address runs out of lookups.")
-  } else {
+  } else if groups.any(group => group.fate.verdict.outcome is :undecided) {
     lines.push("Some addresses depend on an unsupported term, so they can't be decided.")
+  } else if groups.any(group => group.fate.verdict.outcome is :in_loop) {
+    lines.push(
+      "Some addresses enter a loop, which a receiver follows until it runs out of lookups."
+    )
+  } else {
+    lines.push("No address runs out of lookups.")
   }
 
   if at_risk > 0 {

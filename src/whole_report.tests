@@ -116,7 +116,7 @@ fn ranges_run_out(count: Int) -> Text {
 }
 
 // `ranges` has how many ranges are under each heading.
-fn senders_summary(ranges: Map<Text, Int>) -> List<Text> {
+fn senders_summary(ranges: Map<Text, Int>, runs_out_at_receiver: Bool) -> List<Text> {
   at_risk = ranges.get(heading_of(:at_risk))
   first = if ranges.get(heading_of(:starved)) is some(count) {
     ranges_run_out(count)
@@ -124,6 +124,8 @@ fn senders_summary(ranges: Map<Text, Int>) -> List<Text> {
     "Some addresses run out of lookups."
   } else if ranges.has(heading_of(:undecided)) or at_risk is not none {
     "Some addresses depend on an unsupported term, so they can't be decided."
+  } else if runs_out_at_receiver {
+    "Some addresses enter a loop, which a receiver follows until it runs out of lookups."
   } else {
     "No address runs out of lookups."
   }
@@ -159,11 +161,11 @@ fn check_report(world: World, is_full: Bool) {
 
   // The ranges end the report, with the authorized senders that run out first.
   expect printed.sections.keys().last_items(ranges.size) == ranges.keys()
+  endings = world.edges().map(ip => model.real_check(world, ip).ending)
   expect printed.summary[1..].filter(line => not line.starts_with("Found "))
-    == senders_summary(ranges)
+    == senders_summary(ranges, endings.has(:out_of_lookups))
 
   // Whatever the headings are, the all-clear is given just when it's true at a real receiver.
-  endings = world.edges().map(ip => model.real_check(world, ip).ending)
   expect printed.summary.has("No address runs out of lookups.")
     == endings.all(ending => ending is not :out_of_lookups | :undecided)
 }
