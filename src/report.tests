@@ -116,3 +116,20 @@ test "each family has its own rest" {
           softfail after 0 lookups, by a.test
     """)
 }
+
+test "an IPv4-mapped address in a policy authorizes nobody, and gets a warning" {
+  (term, spelled) = each(
+    ("ip6:::ffff:192.0.2.1", "::ffff:192.0.2.1"),
+    ("ip6:::ffff:0:0/96", "::ffff:0.0.0.0/96"),
+    ("a", "::ffff:192.0.2.1"),
+    ("mx//120", "::ffff:192.0.2.0/120"),
+  )
+  text = report_on(["a.test {term} -all"[..], "a.test AAAA ::ffff:192.0.2.1", "a.test MX 1 a.test"])
+    .text()
+  expect not text.contains("pass after")
+  expect text.contains("""
+    Warnings
+      a.test -> {term}
+          {spelled} matches nobody, because receivers check an IPv4-mapped address as IPv4
+    """)
+}
