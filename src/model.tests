@@ -61,8 +61,9 @@ fn check_host(world: World, habits: Habits, path: [Text], ip: Addr, spent: Int) 
   Check { ending: :no_match, lookups }
 }
 
+// No sender is checked under an IPv4-mapped address (RFC 7208, section 5).
 fn check(world: World, ip: Addr, habits: Habits) -> Check {
-  check_host(world, habits, [worlds.root], ip, 0)
+  check_host(world, habits, [worlds.root], ip.unmapped(), 0)
 }
 
 pub fn real_check(world: World, ip: Addr) -> Check {
@@ -152,7 +153,7 @@ fn check_groups(world: World) {
   gathered = fixtures.policies_in(world.zone_file(), worlds.root)
   groups = senders.groups(gathered)
   for ip in world.edges() {
-    address = Address.of(ip)
+    address = Address.of(ip.unmapped())
     holders = groups.filter(group => {
       group.spans.any(span => {
         span.family == address.family and span.first <= address.number <= span.last

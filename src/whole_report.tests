@@ -81,14 +81,14 @@ fn line_for(lines: [Line], ip: Addr) -> Size {
 }
 
 // Both the real results and the printed ones stay the same between these, so they stand for every
-// address. They're in order.
+// sender. They're in order, with an IPv4-mapped address as the IPv4 sender that it is.
 fn edges_in(world: World, lines: [Line]) -> List<Addr> {
   var edges = Set.of(world.edges())
   for line in lines {
     if line.subject is :listed(range) { edges.extend(worlds.edges_of(range.first, range.last)) }
   }
 
-  var sorted = edges.keys()
+  var sorted = Set.of(edges.map(ip => ip.unmapped())).keys()
   sorted.sort_with((left, right) => left.is_before(right))
   sorted
 }
@@ -106,6 +106,8 @@ fn check_ranges(world: World, lines: [Line]) -> List<Int> {
   runs =
     edges.chunks_by(ip => (ip is :v4(_), line_for(lines, ip))).map(run => line_for(lines, run[0]))
   counts = List.filled_by(lines.size, index => Int(runs.count(run => run == index)))
+
+  // So no line is about addresses that no sender has.
   expect counts == lines.map(line => if line.subject is :the_rest(_, count) { count } else { 1 })
   counts
 }
@@ -172,7 +174,7 @@ fn check_report(world: World, is_full: Bool) {
 
 fn check_one_address(world: World, ip: Addr) {
   run = run_command("{root} - --ip {ip}", input: world.zone_file())
-  sender = model.sender(world, ip.unmapped())
+  sender = model.sender(world, ip)
   said = details(world, sender, checked => checked).map(line => "      {line}\n").join("")
   expect run.stdout == "SPF result for {root}\n  {ip.unmapped()}\n{said}"
   expect run.exit_code == match sender.actual.ending {
