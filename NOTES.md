@@ -40,6 +40,8 @@
   turns down leaves it early, and so may use fewer. Past the budget, a policy that has already been
   shown isn't shown again, but its lookups are counted. If it's in a loop, they're counted as they
   were shown, though entering the loop elsewhere may take another number.
-- `--ip` checks an IPv4-mapped address as IPv4. The listed IPv6 ranges make no exception for those.
+- A sender with an IPv4-mapped address is an IPv4 sender, so `--ip` checks it as one, and it's to be
+  looked for among the IPv4 ranges, even if a wider IPv6 range spans it. An `ip6` term or an AAAA
+  record that gives only such addresses matches nobody, and gets a warning.
 - A record that's in the file twice counts once. Records of the obsolete type SPF are skipped, as
   receivers skip them. A line that can't be understood stops the run, with its line number.

@@ -39,6 +39,11 @@ pub fn Span.around(address: addr.Addr, prefix_length: Int) -> Span {
   Span { family: first.family, first: first.number, last: Address.of(network.last()).number }
 }
 
+// Returns whether the span lies inside ::ffff:0:0/96, whose addresses stand for IPv4 ones.
+pub fn Span.is_mapped(self) -> Bool {
+  @family is :v6 and [@first, @last].all(end => to_addr(:v6, end).unmapped() is :v4(_))
+}
+
 pub fn Family.everything(self) -> Span {
   match self {
     :v4 => Span { family: :v4, first: 0, last: 0xffff_ffff }

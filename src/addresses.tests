@@ -25,3 +25,10 @@ test "IPv6 addresses keep their order" (left: (u64, u64), right: (u64, u64)) {
   expect (Address.of(:v6(left.0, left.1)).number < Address.of(:v6(right.0, right.1)).number)
     == (left < right)
 }
+
+test "a span is mapped only if all of it is" {
+  expect network("::ffff:192.0.2.1", each(96, 128)).is_mapped()
+  expect not network("::ffff:192.0.2.1", each(0, 80, 95)).is_mapped()
+  expect not network("192.0.2.1", 32).is_mapped()
+  expect not network(each("::192.0.2.1", "::fffe:ffff:ffff", "::1:0:0:0"), 128).is_mapped()
+}

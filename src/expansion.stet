@@ -71,7 +71,7 @@ fn Walk.visit(edit self, step: Step) {
     :broken(_) => "  [broken]"
     :unsupported(_) => "  [unsupported]"
     :invalid(_) => "  [invalid]"
-    :all | :network(_) | :other_modifier => ""
+    :all | :network(_) | :no_effect => ""
   }
 
   @add_line(is_counted, "{step.text}{remark}")

@@ -14,7 +14,7 @@ pub type Action =
   | broken(reason: Text)  // an include or a redirect that has no policy to go to
   | unsupported(feature: Text)
   | invalid(reason: Text)
-  | other_modifier
+  | no_effect  // a modifier such as exp=, or a network that no sender can be in
 
 pub data Step { text: Text, qualifier: Qualifier, action: Action }
 pub data Position { policy: Size, step: Size }
@@ -40,7 +40,7 @@ const max_mail_hosts = 10
 pub fn Action.costs_lookup(self) -> Bool {
   match self {
     :hosts(_) | :include(_) | :redirect(_) | :broken(_) | :unsupported(_) => true
-    :all | :network(_) | :invalid(_) | :other_modifier => false
+    :all | :network(_) | :invalid(_) | :no_effect => false
   }
 }
 
@@ -100,12 +100,23 @@ fn look_up_hosts(
   }
 }
 
+// Only ip4 terms and A records can match an IPv4-mapped sender (RFC 7208, section 5).
+fn can_match(network: Span, edit notes: List<Text>) -> Bool {
+  if not network.is_mapped() { return true }
+  notes.push(
+    "{network.describe()} matches nobody, because receivers check an IPv4-mapped address as IPv4"
+  )
+  false
+}
+
 fn host_networks(zone: Zone, name: Str, hosts: spf.Hosts, edit notes: List<Text>) -> List<Span> {
   found = look_up_hosts(zone, name, :addresses, edit notes).addresses
   if found.is_empty() { notes.push("{name} has no A or AAAA record in the file") }
-  found.map(address => {
+  networks = found.map(address => {
     Span.around(address, if address is :v4(_) { hosts.v4_prefix } else { hosts.v6_prefix })
   })
+
+  networks.filter(network => can_match(network, edit notes))
 }
 
 fn mail_networks(zone: Zone, name: Str, hosts: spf.Hosts, edit notes: List<Text>) -> List<Span> {
@@ -162,14 +173,14 @@ fn Search.action_of(
   own_domain = @found[at.policy].domain
   match meaning {
     :all => :all
-    :network(span) => :network(span)
+    :network(span) => if can_match(span, edit notes) { :network(span) } else { :no_effect }
     :a(hosts) => :hosts(host_networks(zone, hosts.domain else own_domain, hosts, edit notes))
     :mx(hosts) => :hosts(mail_networks(zone, hosts.domain else own_domain, hosts, edit notes))
     :include(domain) | :redirect(domain) => {
       target = @number_of(zone, domain, at) catch missing { return :broken(missing.reason) }
       if meaning is :include(_) { :include(target) } else { :redirect(target) }
     }
-    :other_modifier => :other_modifier
+    :other_modifier => :no_effect
     :unsupported(feature) => :unsupported(feature)
     :invalid(reason) => :invalid(reason)
   }

@@ -20,10 +20,18 @@ fn network_text(network: Net) -> Text {
   if network.first == network.last() { "{network.first}" } else { "{network}" }
 }
 
+fn hosts_remark(listed: [Net]) -> Text {
+  mapped = addr.parse_net("::ffff:0:0/96") else panic("a valid network")
+  shown = listed.filter(
+    network => not (network.prefix_length >= 96 and mapped.contains_exact(network.first))
+  )
+  if shown.is_empty() { return "  [no addresses]" }
+  "  = {shown.map(network => network_text(network)).join(", ")}"
+}
+
 fn remark(world: World, path: [Text], term: Term) -> Text {
   match term.meaning {
-    :hosts([]) => "  [no addresses]"
-    :hosts(listed) => "  = {listed.map(network => network_text(network)).join(", ")}"
+    :hosts(listed) => hosts_remark(listed)
     :include(target) | :redirect(target) if path.has(target) => "  [loop]"
     :include(target) | :redirect(target) if not world.policies.has(target) => "  [broken]"
     :unsupported => "  [unsupported]"

@@ -12,7 +12,7 @@ pub spec fn holds(network: Span, family: Family, ip: Int) -> Bool {
 }
 
 pub spec fn cost(step: Step) -> Int {
-  if step.action is :network(_) | :all | :invalid(_) | :other_modifier { 0 } else { 1 }
+  if step.action is :network(_) | :all | :invalid(_) | :no_effect { 0 } else { 1 }
 }
 
 pub spec fn steps_of(gathered: [Policy], policy: Size) -> [Step] {
@@ -68,7 +68,7 @@ pub spec fn read_steps(
     :unsupported(_) => if not rules.skips_unsupported {
       return Answer { outcome: :undecided, lookups, chain }
     }
-    :other_modifier => {}
+    :no_effect => {}
   }
 
   if is_match {

@@ -140,7 +140,7 @@ fn read_policy(
       :broken(_) => :broken
       :invalid(_) => :invalid
       :unsupported(_) if not query.rules.skips_unsupported => :undecided
-      :unsupported(_) | :other_modifier => continue
+      :unsupported(_) | :no_effect => continue
     }
 
     return Verdict { outcome, lookups, chain: [here] }
