@@ -24,6 +24,12 @@ test "a and mx take a domain and two prefix lengths" {
     == :mx(Hosts { domain: "b.test", v4_prefix: 0, v6_prefix: 0 })
 }
 
+test "the name after a or mx may have a slash" {
+  expect meaning_of("a:foo:bar/baz.b.test") == :a(Hosts { domain: "foo:bar/baz.b.test" })
+  expect meaning_of("mx:0/25.b.test/24//64")
+    == :mx(Hosts { domain: "0/25.b.test", v4_prefix: 24, v6_prefix: 64 })
+}
+
 test "names are compared without case or a final dot" {
   expect meaning_of("Include:_SPF.B.test.") == :include("_spf.b.test")
   expect meaning_of("REDIRECT=b.test") == :redirect("b.test")
