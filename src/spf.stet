@@ -81,8 +81,12 @@ fn parse_network(rest: Str, family: Family) -> Span {
 // Reads [:domain][/v4_prefix][//v6_prefix].
 fn parse_hosts(rest: Str) -> Hosts {
   if rest.has('%') { fail Unusable.unsupported("macros") }
-  (front, v6_prefix) = rest.cut_text("//")
-  (name, v4_prefix) = front.cut('/')
+
+  // A name may have a slash too, but not after its last dot.
+  last_dot = rest.find_last('.') else 0
+  (front, v6_prefix) = rest[last_dot..].cut_text("//")
+  (name_end, v4_prefix) = front.cut('/')
+  name = rest[..last_dot + name_end.size]
   Hosts {
     domain: if name.is_empty() { none } else { parse_domain(after_colon(name)) },
     v4_prefix: parse_prefix(v4_prefix, :v4),
