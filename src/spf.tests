@@ -76,6 +76,12 @@ test "a mistyped term is invalid" {
   expect meaning_of(mistake) is :invalid(_)
 }
 
+test "exp needs a domain name, and may be given only once" {
+  expect meaning_of(each("exp=", "exp=Sorry", "EXP=192.0.2.1")) is :invalid(_)
+  record = parse("v=spf1 exp=b.test -all Exp=c.test")
+  expect record.terms[0].meaning is :other_modifier and record.unread[0].meaning is :invalid(_)
+}
+
 test "a redirect is read last, and only once" {
   terms = parse("v=spf1  redirect=b.test a redirect=c.test ").terms
   expect texts(terms) == ["a", "redirect=c.test", "redirect=b.test"]
