@@ -47,6 +47,8 @@ fn by_grammar(head: Str, rest: Str) -> Meaning? {
     "mx" => Meaning.mx(try hosts(rest))
     "include" => Meaning.include(try target(try rest.strip_prefix(":")))
     "redirect=" => Meaning.redirect(try target(rest))
+    "exp=" => if is_domain_spec(rest) { Meaning.other_modifier } else { none }
+    "ra=" => Meaning.other_modifier
     else => panic("the grammar should have {head}")
   }
 }
@@ -66,7 +68,7 @@ const endings: List<Text> = [
 
 test "a term that names a domain means what the grammar says" {
   start = each("", ":")
-  head = each("a", "mx", "include", "redirect=")
+  head = each("a", "mx", "include", "redirect=", "exp=", "ra=")
   for name in names {
     for first in endings {
       for second in endings {
@@ -75,4 +77,23 @@ test "a term that names a domain means what the grammar says" {
       }
     }
   }
+}
+
+// The first two may each be given only once (section 6).
+table Written | text: Str {
+  redirect    | "redirect=b.test"
+  exp         | "exp=b.test"
+  unknown     | "expires=b.test"
+  include     | "include:b.test"
+  all         | "-all"
+}
+
+test "a record of valid terms is invalid just when it repeats redirect or exp" (
+  terms: List<(Written, Bool)>,
+) {
+  texts =
+    terms.map(((term, is_upper)) => if is_upper { term.text.upper_ascii() } else { "{term.text}" })
+  record = spf.parse("v=spf1 {texts.join(" ")}")
+  expect (record.terms + record.unread).count(term => term.meaning is :invalid(_))
+    == [Written.redirect, :exp].sum(once => max(terms.count(term => term.0 == once) - 1, 0))
 }
