@@ -35,24 +35,28 @@ type Unusable = unsupported(Text) | invalid(Text)
 
 const name_ends = ascii_set(":/=")
 const prefix_hint = "its prefix length isn't valid"
+const domain_hint = "it needs a full domain name"
 
 pub fn is_record(text: Str) -> Bool { text.cut(' ').0.equals_no_case_ascii("v=spf1") }
 
-pub fn is_domain(name: Str) -> Bool {
-  labels = name.trim_suffix(".").split('.').list()
-  top = labels[labels.size - 1]
-  labels.size >= 2
-    and name.bytes.all(byte => byte is '!'..='~')
-    and labels.all(label => 1 <= label.size <= 63)
-    and top.bytes.all(byte => byte.is_letter() or byte.is_digit() or byte == '-')
+// This is all that SPF's grammar asks of a name.
+fn ends_in_top_label(name: Str) -> Bool {
+  top = name.trim_suffix(".").cut_last('.').1 else return false
+  top.bytes.all(byte => byte.is_letter() or byte.is_digit() or byte == '-')
     and not top.bytes.all(byte => byte.is_digit())
     and not top.starts_with("-")
     and not top.ends_with("-")
 }
 
+pub fn is_domain(name: Str) -> Bool {
+  ends_in_top_label(name)
+    and name.bytes.all(byte => byte is '!'..='~')
+    and name.trim_suffix(".").split('.').all(label => 1 <= label.size <= 63)
+}
+
 fn parse_domain(text: Str) -> Text {
   if text.has('%') { fail Unusable.unsupported("macros") }
-  if not is_domain(text) { fail Unusable.invalid("it needs a full domain name") }
+  if not is_domain(text) { fail Unusable.invalid(domain_hint) }
   dns.canonical(text)
 }
 
@@ -122,7 +126,11 @@ fn parse_meaning(text: Str, has_sign: Bool) -> Meaning {
   rest = text[name_size..]
   value = rest.strip_prefix("=") else return parse_mechanism(name, rest)
   if has_sign or not is_modifier_name(name) { return :invalid("SPF has no such term") }
-  if name == "redirect" { :redirect(parse_domain(value)) } else { :other_modifier }
+  match name[..] {
+    "redirect" => :redirect(parse_domain(value))
+    "exp" if not value.has('%') and not ends_in_top_label(value) => :invalid(domain_hint)
+    else => :other_modifier
+  }
 }
 
 fn parse_term(text: Str) -> Term {
@@ -142,17 +150,20 @@ fn parse_term(text: Str) -> Term {
 pub fn parse(text: Str) -> Record {
   require is_record(text)
 
-  var terms = List<Term>(), redirects = List<Term>()
+  var terms = List<Term>(), redirects = List<Term>(), modifiers = Set<Text>()
   for word in text["v=spf1".size..].split(' ') {
     if word.is_empty() { continue }
     term = parse_term(word)
-    if not word.lower_ascii().starts_with("redirect=") {
-      terms.push(term)
-    } else if redirects.is_empty() {
+    modifier = if word.cut('=') is (name, some(_)) { name.lower_ascii() } else { "" }
+    if modifier[..] is "redirect" | "exp" and modifiers.has(modifier) {
+      terms.push(Term { ..term, meaning: :invalid("a policy may have only one {modifier}") })
+    } else if modifier == "redirect" {
       redirects.push(term)
     } else {
-      terms.push(Term { ..term, meaning: :invalid("a policy may have only one redirect") })
+      terms.push(term)
     }
+
+    modifiers.add(modifier)
   }
 
   terms.append(redirects)

@@ -167,7 +167,15 @@ fn Draft.terms(self, own: Int) -> List<Term> {
     })
   }
 
-  terms + @choices.flat_map(choice => choice.terms(own))
+  for term in @choices.flat_map(choice => choice.terms(own)) {
+    // A policy may have only one exp.
+    is_second_exp = term.meaning is :modifier and terms.any(earlier => earlier.meaning is :modifier)
+    terms.push(
+      if is_second_exp { Term { text: "exp=again.test", meaning: :mistyped } } else { term }
+    )
+  }
+
+  terms
 }
 
 pub fn Drawn.world(self) -> World {
