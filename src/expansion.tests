@@ -31,6 +31,11 @@ test "included policies are shown under their terms, with the lookups numbered" 
   expect expansion.lines.has("  11!     ptr  [unsupported]")
 }
 
+test "a modifier after all isn't said to go unread" {
+  expect expand(policies_of(["a.test -all exp=why.test a"])).lines[2..]
+    == ["        exp=why.test", "        a  [never read]"]
+}
+
 test "a policy that's reached twice costs twice, even where it isn't shown again" {
   levels = each(1, 2, 3, 10, 62)
   expansion = doubling(levels)
