@@ -61,7 +61,11 @@ fn Tree.walk(edit self, world: World, path: [Text]) {
     }
   }
 
-  for term in unread { @add(path.size, false, "{term.text}  [never read]") }
+  // A modifier means the same wherever it's written (RFC 7208, section 4.6.3).
+  for term in unread {
+    said = if term.meaning is :modifier { remark(world, path, term) } else { "  [never read]" }
+    @add(path.size, false, term.text + said)
+  }
 }
 
 // Checks that the numbers leave no gaps but the folded ones, and returns where they end.

@@ -231,6 +231,10 @@ pub fn likely(seed: Int) -> World {
     if own < 3 and rng.chance(0.3) { draft.redirect = likely_target(edit rng, own) }
   }
 
+  for edit draft in drawn.drafts {
+    if rng.chance(0.1) { draft.choices.push(:modifier) }
+  }
+
   drawn.world()
 }
 
