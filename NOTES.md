@@ -26,7 +26,10 @@
 - A loop or a broken term is listed once, with the shortest chain to its policy. Loops that pass
   through the same policies in the same order are one loop.
 - Terms after `all`, and a `redirect` beside one, are never read. They cost nothing, make no loop,
-  and get a warning, which also says if their target is missing. A mistyped one is still invalid.
+  and get a warning, which also says if their target is missing. A mistyped one is still invalid,
+  and another modifier, such as `exp`, is as good there as anywhere.
+- A second `redirect` or `exp` is an invalid term where it stands. The first `redirect` is read last,
+  so no address gets to it past the second.
 - An include or a redirect is broken if its target has no SPF record, has several, or is a loop of
   CNAMEs. An `a` or `mx` that finds nothing costs its lookup, matches nobody and gets a warning.
 - A broken, looping or unsupported term costs one lookup. If that's the eleventh, the address is out

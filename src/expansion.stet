@@ -39,7 +39,12 @@ fn Walk.enter(edit self, policy: Size) {
 }
 
 fn Walk.leave(edit self, policy: Policy) {
-  for term in policy.unread { @add_line(false, "{term.text}  [never read]") }
+  for term in policy.unread {
+    // A modifier such as exp= counts wherever it's written.
+    remark = if term.meaning is :other_modifier { "" } else { "  [never read]" }
+    @add_line(false, "{term.text}{remark}")
+  }
+
   frame = @stack.pop() else panic("a policy is open")
   _ = @open.swap_remove(frame.next.policy)
   @costs[frame.next.policy] = difference(@lookups, frame.lookups_before)
