@@ -133,3 +133,14 @@ test "an IPv4-mapped address in a policy authorizes nobody, and gets a warning" 
           {spelled} matches nobody, because receivers check an IPv4-mapped address as IPv4
     """)
 }
+
+test "a macro in a modifier is reported as unsupported, and leaves the results alone" {
+  term = `exp=why.%{d}`
+  report = report_on([each("a.test -all {term}", "a.test {term} -all")[..]])
+  expect report.status == :sound
+  expect report.text().contains("""
+    Warnings
+      a.test -> {term}
+          macros are unsupported, but this modifier changes no result
+    """)
+}
