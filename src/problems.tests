@@ -32,3 +32,12 @@ test "invalid terms, unsupported terms and warnings are shown with their chains"
     (:warning, "a.test -> include:b.test -> mx"),
   ]
 }
+
+test "a macro is listed once, whichever term has it and wherever that stands" {
+  head =
+    each("a:", "mx:", "include:", "exists:", "ptr:", "ip4:", "ip6:", "redirect=", "exp=", "ra=")
+  term = head + each(`%{d}`, `%{ir}.c.test`, "50%%.c.test")
+  policy = each("b.test {term}", "b.test {term} -all", "b.test -all {term}")
+  expect found_in(["a.test include:b.test", policy[..]]).map(found => found.1)
+    == ["a.test -> include:b.test -> {term}"]
+}
