@@ -32,6 +32,8 @@
   so no address gets to it past the second.
 - An include or a redirect is broken if its target has no SPF record, has several, or is a loop of
   CNAMEs. An `a` or `mx` that finds nothing costs its lookup, matches nobody and gets a warning.
+- The syntax of `ptr`, `exists` and a name with a `%` isn't checked, so a mistyped one is unsupported
+  and not invalid. A macro in a modifier other than `redirect` only gets a warning.
 - A broken, looping or unsupported term costs one lookup. If that's the eleventh, the address is out
   of lookups, since a receiver would stop before it looked.
 - An address that enters a loop is listed as meeting the loop, and not as running out of lookups. A

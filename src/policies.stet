@@ -145,6 +145,13 @@ fn unread_warning(zone: Zone, term: spf.Term) -> Warning {
   Warning { term: term.text, message }
 }
 
+fn modifier_warnings(record: spf.Record) -> List<Warning> {
+  message = "macros are unsupported, but this modifier changes no result"
+  (record.terms + record.unread)
+    .filter(term => term.meaning is :other_modifier and term.text.has('%'))
+    .map(term => Warning { term: term.text, message })
+}
+
 // `records[n]` is the text of `found[n]`, whose steps are filled in when its turn comes.
 type Search { found: List<Policy> = [], records: List<Text> = [], numbers: Map<Text, Size> = Map() }
 
@@ -209,6 +216,7 @@ fn Search.fill_in(edit self, zone: Zone, number: Size) {
   // An invalid term is a problem even here, and is reported as one.
   unread_terms = record.unread.filter(term => term.meaning is not :other_modifier | :invalid(_))
   @found[number].warnings.append(unread_terms.map(term => unread_warning(zone, term)))
+  @found[number].warnings.append(modifier_warnings(record))
   @found[number].unread = record.unread
 }
 
