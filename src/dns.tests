@@ -27,6 +27,11 @@ test "a record that was saved twice counts once" {
   expect texts("a.test TXT one\na.test. 60 IN TXT \"one\"", "a.test") == ["one"]
 }
 
+test "a type may be given by its number" {
+  expect texts("a.test TYPE16 \"v=spf1 -all\"\na.test TYPE65 \\# 0", "a.test") == ["v=spf1 -all"]
+  expect parse(`a.test TYPE1 \# 4 c0000201`) fails BadLine { line: 1, .. }
+}
+
 test "a null MX names no host" {
   expect parse("a.test MX 0 .").look_up("a.test", :mail_hosts).mail_hosts.is_empty()
 }
