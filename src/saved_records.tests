@@ -1,0 +1,74 @@
+// Writes generated records in the many ways that a zone file allows, and looks each of them up.
+import ./dns
+
+table Kind | label: Str | number: Int | value: Str {
+  txt      | "TXT"      | 16          | `"v=spf1 " "-all"`
+  a        | "A"        | 1           | "192.0.2.1"
+  aaaa     | "AAAA"     | 28          | "2001:db8::1"
+  mx       | "MX"       | 15          | "10 mail.test."
+  cname    | "CNAME"    | 5           | "alias.test."
+  ns       | "NS"       | 2           | "ns.test."
+}
+
+type Name = Int where 0 <= it < 3
+type Spelling = absolute | upper | relative | origin | escaped
+
+table Gap | text: Str {
+  space   | " "
+  tab     | "\t"
+  dig     | "\t300\tIN\t"
+  swapped | " in 1h "
+}
+
+data Saved {
+  name: Name,
+  kind: Kind,
+  spelling: Spelling,
+  gap: Gap,
+  is_numbered: Bool,
+  is_wrapped: Bool,
+  has_crlf: Bool,
+}
+
+fn Saved.text(self) -> Text {
+  owner = match @spelling {
+    :absolute => "n{@name}.test."
+    :upper => "N{@name}.TEST."
+    :relative => "$ORIGIN test.\nn{@name}"
+    :origin => "; a comment\n$ORIGIN n{@name}.test.\n@"
+    :escaped => "\\110{@name}.test."
+  }
+
+  kind = if @is_numbered { "TYPE{@kind.number}" } else { "{@kind.label}" }
+  value = if @is_wrapped { "( ; a comment\n  {@kind.value} )" } else { "{@kind.value}" }
+  "{owner}{@gap.text}{kind} {value}\n".replace("\n", if @has_crlf { "\r\n" } else { "\n" })
+}
+
+// A name with a CNAME gets these, unless it has its own.
+const alias_records = """
+  alias.test. TXT far
+  alias.test. A 192.0.2.9
+  alias.test. MX 1 far.test.
+
+  """
+
+fn answer(saved: [Saved], name: Int, own: [(Kind, Str)], by_alias: Str) -> List<Text> {
+  kinds = saved.filter(record => record.name == name).map(record => record.kind)
+  found = own.filter(pair => kinds.has(pair.0)).map(pair => "{pair.1}")
+  if found.is_empty() and kinds.has(:cname) { ["{by_alias}"] } else { found }
+}
+
+test "the records that were saved are the ones found, however they're written" (
+  saved: List<Saved>,
+) {
+  zone = dns.parse(saved.map(record => record.text()).join("") + alias_records)
+  for name in 0..3 {
+    domain = "n{name}.test"
+    expect zone.look_up(domain, :texts).texts.keys()
+      == answer(saved, name, [(Kind.txt, "v=spf1 -all")], "far")
+    expect zone.look_up(domain, :addresses).addresses.map(address => "{address}").sorted()
+      == answer(saved, name, [(Kind.a, "192.0.2.1"), (Kind.aaaa, "2001:db8::1")], "192.0.2.9")
+    expect zone.look_up(domain, :mail_hosts).mail_hosts.keys()
+      == answer(saved, name, [(Kind.mx, "mail.test")], "far.test")
+  }
+}
