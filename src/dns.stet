@@ -46,6 +46,19 @@ fn is_ttl_or_class(word: Word) -> Bool {
   is_ttl or text == "in"
 }
 
+// A type may be written as its number (RFC 3597, section 5).
+fn type_name(word: Word) -> Text {
+  kind = word.text.upper_ascii()
+  match kind.strip_prefix("TYPE")?.to_u64() {
+    some(1) => "A"
+    some(5) => "CNAME"
+    some(15) => "MX"
+    some(16) => "TXT"
+    some(28) => "AAAA"
+    else => kind
+  }
+}
+
 fn Records.add(edit self, kind: Str, values: [Word], origin: Text?, line: Int) {
   match kind {
     "TXT" => {
@@ -123,7 +136,7 @@ pub fn parse(text: Str) -> Zone {
     type_at = rest.find_where(word => not is_ttl_or_class(word))
       else fail BadLine { line, message: "expected a name, a record type and a value" }
     zone.add_name(name)
-    zone.by_name[name].add(rest[type_at].text.upper_ascii(), rest[type_at + 1..], origin, line)
+    zone.by_name[name].add(type_name(rest[type_at]), rest[type_at + 1..], origin, line)
   }
 
   zone
