@@ -32,6 +32,10 @@ test "a type may be given by its number" {
   expect parse(`a.test TYPE1 \# 4 c0000201`) fails BadLine { line: 1, .. }
 }
 
+test "files that each begin with a byte-order mark can be joined" {
+  expect texts("\u{feff}a.test TXT one\r\n\u{feff}b.test TXT two\r\n", "b.test") == ["two"]
+}
+
 test "a null MX names no host" {
   expect parse("a.test MX 0 .").look_up("a.test", :mail_hosts).mail_hosts.is_empty()
 }
