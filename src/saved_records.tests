@@ -28,6 +28,7 @@ data Saved {
   is_numbered: Bool,
   is_wrapped: Bool,
   has_crlf: Bool,
+  begins_marked_file: Bool,  // one of several that were joined, with a byte-order mark
 }
 
 fn Saved.text(self) -> Text {
@@ -41,7 +42,8 @@ fn Saved.text(self) -> Text {
 
   kind = if @is_numbered { "TYPE{@kind.number}" } else { "{@kind.label}" }
   value = if @is_wrapped { "( ; a comment\n  {@kind.value} )" } else { "{@kind.value}" }
-  "{owner}{@gap.text}{kind} {value}\n".replace("\n", if @has_crlf { "\r\n" } else { "\n" })
+  mark = if @begins_marked_file { "\u{feff}" } else { "" }
+  "{mark}{owner}{@gap.text}{kind} {value}\n".replace("\n", if @has_crlf { "\r\n" } else { "\n" })
 }
 
 // A name with a CNAME gets these, unless it has its own.
