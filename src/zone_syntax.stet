@@ -60,7 +60,9 @@ fn read_line(text: Str, line: Int, edit words: List<Word>, edit is_open: Bool) {
 
 pub fn entries(text: Str) -> List<Entry> {
   var found = List<Entry>(), is_open = false
-  for index, line in text.trim_prefix("\u{feff}").lines() {
+  for index, written in text.lines() {
+    // Files are often joined, and each may have begun with a byte-order mark.
+    line = written.trim_prefix("\u{feff}")
     if not is_open {
       is_indented = line.starts_with(" ") or line.starts_with("\t")
       found.push(Entry { line: index + 1, is_indented, words: [] })
