@@ -36,6 +36,16 @@ test "files that each begin with a byte-order mark can be joined" {
   expect texts("\u{feff}a.test TXT one\r\n\u{feff}b.test TXT two\r\n", "b.test") == ["two"]
 }
 
+test "a name may be as long as DNS allows, and no longer" {
+  longest = "a.".repeat(124) + "tests"
+  expect texts("{longest}. TXT text", longest) == ["text"]
+  too_long = each("a{longest} TXT text", "$ORIGIN {longest}\nb TXT text", "a.test MX 1 a{longest}")
+  expect parse(too_long) fails BadLine {
+    message: "a name is longer than the 253 bytes that DNS allows",
+    ..,
+  }
+}
+
 test "a null MX names no host" {
   expect parse("a.test MX 0 .").look_up("a.test", :mail_hosts).mail_hosts.is_empty()
 }
