@@ -11,8 +11,12 @@ pub data Records {
   alias: Text? = none,
 }
 
+// This is without the final dot (RFC 1035, section 2.3.4).
+const max_name_size = 253
+type Name = Text where it.size <= max_name_size
+
 // Every parent of a name is a key too, since a wildcard doesn't cover a name that has children.
-pub type Zone { by_name: Map<Text, Records> }
+pub type Zone { by_name: Map<Name, Records> }
 
 // `names` is the CNAME chain, which ends with the first name that's repeated.
 pub data AliasLoop { names: List<Text> }
@@ -30,7 +34,7 @@ const skipped_types = """
 // Returns the one spelling by which a name is stored and compared.
 pub fn canonical(name: Str) -> Text { name.trim_suffix(".").lower_ascii() }
 
-fn full_name(name: Str, origin: Text?, line: Int) -> Text {
+fn full_name(name: Str, origin: Text?, line: Int) -> Name {
   if name == "@" {
     return origin else fail BadLine { line, message: "@ needs an $ORIGIN line" }
   }
