@@ -49,4 +49,5 @@
   looked for among the IPv4 ranges, even if a wider IPv6 range spans it. An `ip6` term or an AAAA
   record that gives only such addresses matches nobody, and gets a warning.
 - A record that's in the file twice counts once. Records of the obsolete type SPF are skipped, as
-  receivers skip them. A line that can't be understood stops the run, with its line number.
+  receivers skip them. A line that can't be understood stops the run, with its line number, and so
+  does a name of more than 253 bytes.

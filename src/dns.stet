@@ -34,13 +34,21 @@ const skipped_types = """
 // Returns the one spelling by which a name is stored and compared.
 pub fn canonical(name: Str) -> Text { name.trim_suffix(".").lower_ascii() }
 
-fn full_name(name: Str, origin: Text?, line: Int) -> Name {
+fn full_name(name: Str, origin: Name?, line: Int) -> Name {
   if name == "@" {
     return origin else fail BadLine { line, message: "@ needs an $ORIGIN line" }
   }
 
-  if origin is some(parent) and not name.ends_with(".") { return canonical("{name}.{parent}") }
-  canonical(name)
+  whole = if origin is some(parent) and not name.ends_with(".") {
+    "{name}.{parent}"
+  } else {
+    "{name}"
+  }
+
+  Name.of(canonical(whole)) else fail BadLine {
+    line,
+    message: "a name is longer than the {max_name_size} bytes that DNS allows",
+  }
 }
 
 fn is_ttl_or_class(word: Word) -> Bool {
@@ -63,7 +71,7 @@ fn type_name(word: Word) -> Text {
   }
 }
 
-fn Records.add(edit self, kind: Str, values: [Word], origin: Text?, line: Int) {
+fn Records.add(edit self, kind: Str, values: [Word], origin: Name?, line: Int) {
   match kind {
     "TXT" => {
       // The strings are joined with nothing between them, so unquoted words would run together.
@@ -111,7 +119,7 @@ fn Records.add(edit self, kind: Str, values: [Word], origin: Text?, line: Int) {
 
 fn parent_of(name: Str) -> Str? { name.cut('.').1 }
 
-fn Zone.add_name(edit self, name: Str) {
+fn Zone.add_name(edit self, name: Name) {
   var next: Str? = name
   while next is some(each_name) and not @by_name.has(each_name) {
     @by_name[each_name] = Records {}
@@ -120,7 +128,7 @@ fn Zone.add_name(edit self, name: Str) {
 }
 
 pub fn parse(text: Str) -> Zone {
-  var zone = Zone { by_name: Map() }, origin: Text? = none, last_name: Text? = none
+  var zone = Zone { by_name: Map() }, origin: Name? = none, last_name: Name? = none
   for entry in zone_syntax.entries(text) {
     line = entry.line
     first = entry.words[0].text
