@@ -55,3 +55,10 @@ test "a count that doesn't fit isn't given" {
   expect expansion.lines.last() is some(line) and line.starts_with("many! ")
   expect expansion.lines[70] == "  70! {"  ".repeat(12)}(level 70) include:p70.test"
 }
+
+test "a small policy keeps its own cost after the count has stopped fitting" {
+  lines = List.filled_by(70, n => "p{n}.test include:p{n + 1}.test include:p{n + 1}.test")
+  top = ["a.test include:p0.test include:b.test include:b.test"[..], "b.test a mx"]
+  expect expand(policies_of(top + lines.map(line => line[..]))).lines.last()
+    == "many!   include:b.test  [shown above, with 2 more lookups inside]"
+}
