@@ -62,3 +62,19 @@ test "a small policy keeps its own cost after the count has stopped fitting" {
   expect expand(policies_of(top + lines.map(line => line[..]))).lines.last()
     == "many!   include:b.test  [shown above, with 2 more lookups inside]"
 }
+
+type Levels = Int where 0 <= it <= 80
+type Count = Int where 0 <= it <= 3
+
+test "what a repeat costs doesn't depend on what came before it" (
+  levels: Levels,
+  own: Count,
+  repeats: Count,
+) {
+  lines = List.filled_by(levels, n => "p{n}.test include:p{n + 1}.test include:p{n + 1}.test")
+    + ["b.test {"a ".repeat(own)} {"include:c.test ".repeat(repeats)}", "c.test a mx"]
+  top = "a.test {"a ".repeat(10)} include:p0.test include:b.test include:b.test"
+  inside = (own + 3 * repeats).with_noun("more lookup", "more lookups")
+  expect expand(policies_of([top[..]] + lines.map(line => line[..]))).lines.last() is some(line)
+    and line.ends_with("include:b.test  [shown above, with {inside} inside]")
+}
