@@ -9,7 +9,7 @@ pub data Expansion { lines: List<Text>, lookups: Int? }
 // Deeper levels are numbered and not indented, so that a long chain stays readable.
 const max_indented_levels = 12
 
-data Frame { next: Position, lookups_before: Int? }
+data Frame { next: Position, lookups_inside: Int? = 0 }
 
 type Walk {
   lines: List<Text> = [],
@@ -20,7 +20,17 @@ type Walk {
 }
 
 fn sum(left: Int?, right: Int?) -> Int? { (try left).checked_add(try right) }
-fn difference(left: Int?, right: Int?) -> Int? { (try left) - (try right) }
+
+fn Walk.add_to_open_policy(edit self, count: Int?) {
+  if @stack.is_empty() { return }
+  edit frame = @stack[@stack.size - 1]
+  frame.lookups_inside = sum(frame.lookups_inside, count)
+}
+
+fn Walk.spend(edit self, count: Int?) {
+  @lookups = sum(@lookups, count)
+  @add_to_open_policy(count)
+}
 
 fn Walk.is_over_budget(self) -> Bool { not (@lookups is some(count) and count <= lookup_budget) }
 
@@ -34,7 +44,7 @@ fn Walk.add_line(edit self, is_counted: Bool, text: Str) {
 }
 
 fn Walk.enter(edit self, policy: Size) {
-  @stack.push(Frame { next: Position { policy, step: 0 }, lookups_before: @lookups })
+  @stack.push(Frame { next: Position { policy, step: 0 } })
   @open.add(policy)
 }
 
@@ -47,7 +57,8 @@ fn Walk.leave(edit self, policy: Policy) {
 
   frame = @stack.pop() else panic("a policy is open")
   _ = @open.swap_remove(frame.next.policy)
-  @costs[frame.next.policy] = difference(@lookups, frame.lookups_before)
+  @costs[frame.next.policy] = frame.lookups_inside
+  @add_to_open_policy(frame.lookups_inside)
 }
 
 // A policy that comes up again is shown again within the budget. Beyond it, only its cost is added,
@@ -59,7 +70,7 @@ fn Walk.follow(edit self, step: Step, target: Size) {
     inside =
       cost.map(count => count.with_noun("more lookup", "more lookups")) else "many more lookups"
     @add_line(true, "{step.text}  [shown above, with {inside} inside]")
-    @lookups = sum(@lookups, cost)
+    @spend(cost)
   } else {
     @add_line(true, step.text)
     @enter(target)
@@ -68,7 +79,7 @@ fn Walk.follow(edit self, step: Step, target: Size) {
 
 fn Walk.visit(edit self, step: Step) {
   is_counted = step.action.costs_lookup()
-  if is_counted { @lookups = sum(@lookups, 1) }
+  if is_counted { @spend(1) }
   remark = match step.action {
     :include(target) | :redirect(target) => return @follow(step, target)
     :hosts(spans) if spans.is_empty() => "  [no addresses]"
