@@ -117,13 +117,15 @@ spec fn leads_higher(steps: [Step], ranks: [Int], rank: Int) -> Bool {
   }
 }
 
-// Reading some terms again costs as much as it did the first time, if the budget lasts.
+// Reading some terms again costs as much as it did the first time, if the budget lasts. Other
+// includes may lead to them the second time, so long as neither reading meets a loop.
 pub proof fn a_repeat_costs_the_same(
   gathered: [Policy],
   rules: Rules,
   family: Family,
   ip: Int,
   open: [Size],
+  open_again: [Size],
   steps: [Step],
   spent: Int,
   spent_again: Int,
@@ -131,8 +133,11 @@ pub proof fn a_repeat_costs_the_same(
   decreases (max(rules.budget - spent, 0), steps.size)
 
   spec first = read_steps(gathered, rules, family, ip, open, steps, spent)
-  spec again = read_steps(gathered, rules, family, ip, open, steps, spent_again)
-  claim if first.outcome is not :out_of_lookups and again.outcome is not :out_of_lookups {
+  spec again = read_steps(gathered, rules, family, ip, open_again, steps, spent_again)
+  spec meets_loop = first.outcome is :in_loop or again.outcome is :in_loop
+  claim if first.outcome is not :out_of_lookups
+      and again.outcome is not :out_of_lookups
+      and (open == open_again or not meets_loop) {
     again.outcome == first.outcome and again.lookups - spent_again == first.lookups - spent
   }
 }
