@@ -74,3 +74,36 @@ test "the records that were saved are the ones found, however they're written" (
       == answer(saved, name, [(Kind.mx, "mail.test")], "far.test")
   }
 }
+
+table Label | text: Str {
+  a         | "a"
+  b         | "b"
+  star      | "*"
+}
+
+// A name's labels, from the top down. They're all below `test`.
+type Labels = List<Label> where it.size <= 3
+
+fn written(labels: [Label]) -> Text {
+  labels.reversed().map(label => "{label.text}.").join("") + "test"
+}
+
+// A name exists if it or one below it has a record. If it doesn't, only the wildcard under its
+// nearest ancestor that does may answer (RFC 4592, section 3.3.1).
+fn answering(owners: [Labels], asked: [Label]) -> Text? {
+  depth = List
+      .filled_by(asked.size + 1, size => size)
+      .last_where(size => owners.any(owner => owner.first_items(size) == asked[..size]))
+    else return none
+  source = if depth == asked.size { written(asked) } else { "*.{written(asked[..depth])}" }
+  if owners.any(owner => written(owner) == source) { source } else { none }
+}
+
+test "a name gets its own records, or else the nearest wildcard's" (owners: List<Labels>) {
+  zone = dns.parse(owners.map(owner => "{written(owner)} TXT {written(owner)}\n").join(""))
+  labels = [each(Label.all), each(Label.a, Label.b), each(Label.a, Label.b), Label.a]
+  for depth in 0..=labels.size {
+    expect zone.look_up(written(labels[..depth]), :texts).texts.keys().first()
+      == answering(owners, labels[..depth])
+  }
+}
