@@ -4,12 +4,18 @@
 - **Should a mistyped term fail the addresses that match before it?** RFC 7208 has a receiver reject
   the whole record. SPEC.md says that an address is never reported as failing because of something
   later, and it wins here: only the addresses that reach the term fail. The report still lists the
-  term as a problem, and says that a strict receiver rejects the whole record.
+  term as a problem, and says that a strict receiver rejects the whole record. `--ip` doesn't: it
+  says "pass" and exits with 0 for an address whose mail such a receiver bounces.
 - **Should the RFC's two other limits count?** They are two lookups that find nothing, and ten hosts
-  for one `mx`. SPEC.md gives only the limit of ten terms, so these get warnings and fail nobody.
+  for one `mx`. SPEC.md gives only the limit of ten terms, so these fail nobody. An `mx` with more
+  hosts gets a warning, as does a name with no address at all. A host that has only A records gets
+  none, though an IPv6 sender finds nothing there, and a receiver may reject it at the third.
+- **Should a loop of CNAMEs behind `a` or `mx` be an error?** A receiver's lookup would fail, and it
+  would defer the mail. Here the term matches nobody and gets a warning, and the exit code can be 0.
 - **May the report leave loops out unless `--full` is given?** SPEC.md says that every loop is shown,
   but a dozen policies that include each other have over a hundred million. So it lists 100 among
-  the same policies, says that there are more, and lists them all with `--full`.
+  the same policies, says that there are more, and lists them all with `--full`. That report is
+  built in memory, so it takes 1 GB for ten such policies, and ten times as much for each one more.
 
 ## Rules that must always hold
 1. An address that matches within ten lookups is never reported as failing because of something
@@ -48,6 +54,8 @@
 - A sender with an IPv4-mapped address is an IPv4 sender, so `--ip` checks it as one, and it's to be
   looked for among the IPv4 ranges, even if a wider IPv6 range spans it. An `ip6` term or an AAAA
   record that gives only such addresses matches nobody, and gets a warning.
-- A record that's in the file twice counts once. Records of the obsolete type SPF are skipped, as
-  receivers skip them. A line that can't be understood stops the run, with its line number, and so
-  does a name of more than 253 bytes.
+- A record that's in the file twice counts once, even if a TXT is cut into strings differently.
+  Records of the obsolete type SPF are skipped, as receivers skip them.
+- A name's own records come before its CNAME, which is followed only if it has none of that kind.
+- A line that can't be understood stops the run, with its line number. So does a name of more than
+  253 bytes, or one of the five record types in the hexadecimal form of RFC 3597.
