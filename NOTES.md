@@ -5,7 +5,8 @@
   the whole record. SPEC.md says that an address is never reported as failing because of something
   later, and it wins here: only the addresses that reach the term fail. The report still lists the
   term as a problem, and says that a strict receiver rejects the whole record. `--ip` doesn't: it
-  says "pass" and exits with 0 for an address whose mail such a receiver bounces.
+  says "pass" and exits with 0 for an address whose mail such a receiver bounces. "Later" goes by
+  the order of reading, in which a `redirect` is last, so `redirect=b.example oops` fails everyone.
 - **Should the RFC's two other limits count?** They are two lookups that find nothing, and ten hosts
   for one `mx`. SPEC.md gives only the limit of ten terms, so these fail nobody. An `mx` with more
   hosts gets a warning, as does a name with no address at all. A host that has only A records gets
