@@ -11,8 +11,8 @@ import ./worlds { Drawn, Term, World }
 
 // Returns a policy's terms in the order that they're read, and then those that never are.
 pub fn reading_order(terms: [Term]) -> (List<Term>, List<Term>) {
-  ordered = terms.filter(term => term.meaning is not :redirect(_))
-    + terms.filter(term => term.meaning is :redirect(_))
+  ordered = terms.filter(term => not term.text.starts_with("redirect="))
+    + terms.filter(term => term.text.starts_with("redirect="))
   count = ordered.find_where(term => term.meaning is :all).map(at => at + 1) else ordered.size
   (ordered[..count], ordered[count..])
 }
@@ -29,12 +29,43 @@ pub data Check { ending: Ending, lookups: Int, chain: List<Term> = [] }
 // A real receiver doesn't look for loops. It goes round until its lookups run out.
 data Habits { budget: Int = 10, skips_unsupported: Bool = false, sees_loops: Bool = true }
 
-fn check_host(world: World, habits: Habits, path: [Text], ip: Addr, spent: Int) -> Check {
+// A place where a strict receiver would stop. `chain` is the way that the address came there.
+pub data Objection { chain: List<Term>, reason: Text }
+
+// A strict receiver that reads along, and notes each objection in place of stopping.
+data Onlooker { way: List<Term> = [], objections: List<Objection> = [] }
+
+fn Onlooker.object(edit self, term: Term, reason: Str) {
+  @objections.push(Objection { chain: @way + [term], reason })
+}
+
+fn Onlooker.enter(edit self, written: [Term]) {
+  if written.first_where(term => term.meaning is :mistyped) is some(term) {
+    @object(term, "an invalid term")
+  }
+}
+
+fn Onlooker.read(edit self, term: Term) {
+  if term.flaws.has(:eleven_hosts) { @object(term, "more than ten mail hosts") }
+  if term.flaws.has(:alias_loop) { @object(term, "a loop of CNAMEs") }
+}
+
+fn check_host(
+  world: World,
+  habits: Habits,
+  path: [Text],
+  ip: Addr,
+  spent: Int,
+  edit onlooker: Onlooker,
+) -> Check {
   var lookups = spent
-  for term in reading_order(world.policies[path[path.size - 1]]).0 {
+  written = world.policies[path[path.size - 1]]
+  onlooker.enter(written)
+  for term in reading_order(written).0 {
     if needs_lookup(term) { lookups += 1 }
     here = Check { ending: :matched(term.result), lookups, chain: [term] }
     if lookups > habits.budget { return Check { ..here, ending: :out_of_lookups } }
+    onlooker.read(term)
     match term.meaning {
       :networks(listed) | :hosts(listed) => if listed.any(network => network.contains_exact(ip)) {
         return here
@@ -42,7 +73,9 @@ fn check_host(world: World, habits: Habits, path: [Text], ip: Addr, spent: Int) 
       :include(target) | :redirect(target) => {
         if not world.policies.has(target) { return Check { ..here, ending: :broken } }
         if habits.sees_loops and path.has(target) { return Check { ..here, ending: :in_loop } }
-        inner = check_host(world, habits, path + [target], ip, lookups)
+        onlooker.way.push(term)
+        inner = check_host(world, habits, path + [target], ip, lookups, edit onlooker)
+        _ = onlooker.way.pop()
         through = Check { ..inner, chain: [term] + inner.chain }
         is_error = inner.ending is not :matched(_) | :no_match
         if term.meaning is :redirect(_) or is_error { return through }
@@ -63,7 +96,21 @@ fn check_host(world: World, habits: Habits, path: [Text], ip: Addr, spent: Int) 
 
 // No sender is checked under an IPv4-mapped address (RFC 7208, section 5).
 fn check(world: World, ip: Addr, habits: Habits) -> Check {
-  check_host(world, habits, [worlds.root], ip.unmapped(), 0)
+  var onlooker = Onlooker {}
+  check_host(world, habits, [worlds.root], ip.unmapped(), 0, edit onlooker)
+}
+
+// Returns all that a strict receiver would object to on the way to the address's result, in order.
+pub fn objections(world: World, ip: Addr) -> List<Objection> {
+  var onlooker = Onlooker {}
+  _ = check_host(world, Habits {}, [worlds.root], ip.unmapped(), 0, edit onlooker)
+  onlooker.objections
+}
+
+// Returns the one that --ip warns of. A permerror gets no warning.
+pub fn warning(world: World, ip: Addr) -> Objection? {
+  if check(world, ip, Habits {}).ending is not :matched(_) | :no_match | :undecided { return none }
+  objections(world, ip).first()
 }
 
 pub fn real_check(world: World, ip: Addr) -> Check {

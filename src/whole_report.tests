@@ -2,9 +2,11 @@
 // receiver. The wording is spelled out again here, so that a slip in the program's isn't shared.
 import addr { Addr }
 import server/scenarios { run_command }
+import ./fixtures
 import ./main
 import ./model { Check, Sender }
 import ./printout { Printout, Range, Subject }
+import ./report
 import ./senders { Standing }
 import ./worlds { Drawn, Term, World, root }
 
@@ -172,12 +174,20 @@ fn check_report(world: World, is_full: Bool) {
     == endings.all(ending => ending is not :out_of_lookups | :undecided)
 }
 
+// Returns all that --ip should print.
+fn result_text(world: World, ip: Addr) -> Text {
+  var said = details(world, model.sender(world, ip), checked => checked)
+  if model.warning(world, ip) is some(stop) {
+    said.push("warning: a strict receiver stops at {chain_text(stop.chain)} ({stop.reason})")
+  }
+
+  "SPF result for {root}\n  {ip.unmapped()}\n" + said.map(line => "      {line}\n").join("")
+}
+
 fn check_one_address(world: World, ip: Addr) {
   run = run_command("{root} - --ip {ip}", input: world.zone_file())
-  sender = model.sender(world, ip)
-  said = details(world, sender, checked => checked).map(line => "      {line}\n").join("")
-  expect run.stdout == "SPF result for {root}\n  {ip.unmapped()}\n{said}"
-  expect run.exit_code == match sender.actual.ending {
+  expect run.stdout == result_text(world, ip)
+  expect run.exit_code == match model.sender(world, ip).actual.ending {
     :matched("pass") => 0
     :undecided => 3
     else => 1
@@ -200,4 +210,32 @@ test "the printed report says what a plain receiver would" (drawn: Drawn, pick: 
 test "the printed report on a likely world says what a plain receiver would" with scenarios {
   seed = each(0..worlds.seed_count)
   check_all(worlds.likely(seed), seed)
+}
+
+fn check_each_address(world: World) {
+  gathered = fixtures.policies_in(world.zone_file(), root)
+  for ip in world.edges() {
+    expect report.on_address(gathered, ip).lines.join("\n") + "\n" == result_text(world, ip)
+  }
+}
+
+test "each address is warned of just where a strict receiver would stop" (drawn: Drawn) {
+  check_each_address(drawn.world())
+}
+
+test "each address of a likely world is warned of where a strict receiver would stop" {
+  check_each_address(worlds.likely(each(0..worlds.seed_count)))
+}
+
+test "the likely worlds often warn for each reason, both in their first policy and below it" {
+  var counts = Map<(Text, Bool), Int>()
+  for seed in 0..worlds.seed_count {
+    world = worlds.likely(seed)
+    stops = world.edges().filter_map(ip => model.warning(world, ip))
+    for kind in Set.of(stops.map(stop => (stop.reason, stop.chain.size > 1))) {
+      counts.increment(kind)
+    }
+  }
+
+  expect counts.size == 3 * 2 and counts.all((_, count) => count >= 5)
 }

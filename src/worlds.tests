@@ -15,8 +15,11 @@ pub type Meaning =
   | mistyped
   | modifier
 
+// What a strict receiver dislikes about the DNS answers for an a or an mx.
+pub type Flaw = eleven_hosts | alias_loop
+
 // `result` is what the term's sign gives an address that it matches.
-pub data Term { text: Text, meaning: Meaning, result: Text = "pass" }
+pub data Term { text: Text, meaning: Meaning, result: Text = "pass", flaws: List<Flaw> = [] }
 
 // Each domain's terms, as they're written. An include of any other domain is broken.
 pub data World { policies: Map<Text, List<Term>> }
@@ -64,6 +67,15 @@ type Target =
   | two_records
   | alias_loop
 
+// An a or an mx whose names have unusual records.
+type Oddity =
+  | ten_hosts
+  | eleven_hosts
+  | circling_host
+  | eleven_with_circling
+  | circling_a
+  | circling_mx
+
 // What's drawn for one term, or for a run of the same `a` term.
 type Choice =
   | ip4(Sign, Host, Width)
@@ -72,6 +84,7 @@ type Choice =
   | mx(Sign, Host, Width)
   | own_a(Sign)
   | own_mx(Sign)
+  | odd(Sign, Oddity)
   | nowhere(Repeats)
   | include(Sign, Target)
   | include_next(Sign)
@@ -81,7 +94,9 @@ type Choice =
   | mistyped
   | modifier
 
-data Draft { choices: List<Choice>, redirect: Target? }
+type Redirect = to(Target) | mistyped
+
+data Draft { choices: List<Choice>, redirect: Redirect? }
 
 // A test takes this as its parameter, so that a world that fails is shrunk.
 pub data Drawn { drafts: [Draft; 4] }
@@ -132,6 +147,33 @@ fn network_term(sign: Sign, name: Str, address: Addr, width: Width) -> Term {
   sign.term("{name}:{address}/{around.prefix_length}", :networks([around]))
 }
 
+fn around_first_hosts(count: Int) -> List<Net> {
+  List.filled_by(count, host => around_host(host, :one)).join([])
+}
+
+fn Oddity.term(self, sign: Sign) -> Term {
+  (text, listed, flaws): (Str, List<Net>, List<Flaw>) = match self {
+    :ten_hosts => ("mx:ten.test", around_first_hosts(10), [])
+    :eleven_hosts => ("mx:eleven.test", around_first_hosts(11), [:eleven_hosts])
+    :circling_host => ("mx:circling.test", around_first_hosts(1), [:alias_loop])
+    :eleven_with_circling => ("mx:both.test", around_first_hosts(10), [:eleven_hosts, :alias_loop])
+    :circling_a => ("a:circle.test", [], [:alias_loop])
+    :circling_mx => ("mx:circle.test", [], [:alias_loop])
+  }
+
+  Term { ..sign.term(text, :hosts(listed)), flaws }
+}
+
+// The records that those terms look up.
+fn odd_records() -> List<Text> {
+  var lines = List<Text>()
+  for (name, count) in [("ten", 10), ("eleven", 11), ("circling", 1), ("both", 10)] {
+    for host in 0..count { lines.push("{name}.test MX 1 h{host}.test") }
+  }
+
+  lines + ["circling.test MX 2 circle.test", "both.test MX 2 circle.test"]
+}
+
 // `own` is the number of the domain that has the term. It has the records of that host.
 fn Choice.terms(self, own: Int) -> List<Term> {
   term = match self {
@@ -143,7 +185,8 @@ fn Choice.terms(self, own: Int) -> List<Term> {
       sign.term("mx:m{host}.test{width.suffix()}", :hosts(around_mail_hosts(host, width)))
     :own_a(sign) => sign.term("a", :hosts(around_host(own, :one)))
     :own_mx(sign) => sign.term("mx", :hosts(around_mail_hosts(own, :one)))
-    :nowhere(_) => Term { text: "a:circle.test", meaning: :hosts([]) }
+    :odd(sign, oddity) => oddity.term(sign)
+    :nowhere(_) => Term { text: "a:gone.test", meaning: :hosts([]) }
     :include(sign, target) =>
       sign.term("include:{target.written(own)}", :include(target.domain(own)))
     :include_next(sign) => return Choice.include(sign, :next).terms(own)
@@ -160,11 +203,13 @@ fn Choice.terms(self, own: Int) -> List<Term> {
 // The redirect is written first, to check that it's read last.
 fn Draft.terms(self, own: Int) -> List<Term> {
   var terms = List<Term>()
-  if @redirect is some(target) {
-    terms.push(Term {
+  match @redirect {
+    some(:to(target)) => terms.push(Term {
       text: "redirect={target.written(own)}",
       meaning: :redirect(target.domain(own)),
     })
+    some(:mistyped) => terms.push(Term { text: "redirect=oops", meaning: :mistyped })
+    none => {}
   }
 
   for term in @choices.flat_map(choice => choice.terms(own)) {
@@ -198,7 +243,7 @@ fn likely_choice(edit rng: random.Rng, own: Int) -> Choice {
   sign = if rng.chance(0.6) { Sign.plain } else { Sign.all[rng.below(5)] }
   host = rng.below(host_count)
   width = Width.all[rng.below(if rng.chance(0.8) { 3 } else { 6 })]
-  match rng.below(60) {
+  match rng.below(64) {
     0..=9 => :ip4(sign, host, width)
     10..=17 => :ip6(sign, host, width)
     18..=24 => :a(sign, host, width, rng.between(1, 4))
@@ -210,6 +255,7 @@ fn likely_choice(edit rng: random.Rng, own: Int) -> Choice {
     39 => :macro
     40 => if rng.chance(0.5) { :mistyped } else { :modifier }
     41 => :all(sign)
+    42..=45 => :odd(sign, Oddity.all[rng.below(Oddity.all.size)])
     else => if own == 3 and rng.chance(0.9) {
       :ip6(sign, host, width)
     } else {
@@ -228,11 +274,13 @@ pub fn likely(seed: Int) -> World {
       draft.choices.push(:all(if rng.chance(0.5) { :minus } else { :tilde }))
     }
 
-    if own < 3 and rng.chance(0.3) { draft.redirect = likely_target(edit rng, own) }
+    if own < 3 and rng.chance(0.3) { draft.redirect = :to(likely_target(edit rng, own)) }
   }
 
   for edit draft in drawn.drafts {
     if rng.chance(0.1) { draft.choices.push(:modifier) }
+    if rng.chance(0.05) { draft.choices.push(:mistyped) }
+    if rng.chance(0.03) { draft.redirect = :mistyped }
   }
 
   drawn.world()
@@ -244,6 +292,7 @@ pub const seed_count = 400
 pub fn World.zone_file(self) -> Text {
   var lines = @policies.map((domain, terms) => "{domain} {terms.map(term => term.text).join(" ")}")
   lines.append(["twice.test all", "twice.test +all", "circle.test CNAME circle.test"])
+  lines.append(odd_records())
   for host in 0..host_count {
     for name in ["h{host}.test", "d{host}.test"] {
       lines.push("{name} A {host_address(v4_hosts, host)}")
