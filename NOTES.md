@@ -1,18 +1,10 @@
 # Notes
 
 ## Open questions
-- **Should a mistyped term fail the addresses that match before it?** RFC 7208 has a receiver reject
-  the whole record. SPEC.md says that an address is never reported as failing because of something
-  later, and it wins here: only the addresses that reach the term fail. The report still lists the
-  term as a problem, and says that a strict receiver rejects the whole record. `--ip` doesn't: it
-  says "pass" and exits with 0 for an address whose mail such a receiver bounces. "Later" goes by
-  the order of reading, in which a `redirect` is last, so `redirect=b.example oops` fails everyone.
 - **Should the RFC's two other limits count?** They are two lookups that find nothing, and ten hosts
   for one `mx`. SPEC.md gives only the limit of ten terms, so these fail nobody. An `mx` with more
   hosts gets a warning, as does a name with no address at all. A host that has only A records gets
   none, though an IPv6 sender finds nothing there, and a receiver may reject it at the third.
-- **Should a loop of CNAMEs behind `a` or `mx` be an error?** A receiver's lookup would fail, and it
-  would defer the mail. Here the term matches nobody and gets a warning, and the exit code can be 0.
 - **May the report leave loops out unless `--full` is given?** SPEC.md says that every loop is shown,
   but a dozen policies that include each other have over a hundred million. So it lists 100 among
   the same policies, says that there are more, and lists them all with `--full`. That report is
@@ -28,6 +20,10 @@
    lies beyond the budget.
 5. Every address gets exactly one result, and a range's result is true of every address in it.
 6. A macro, `ptr` or `exists` is never guessed at: an address that depends on one is undecided.
+7. A warning never changes an address's result, its count of lookups or an exit code.
+8. `--ip` never warns of a record that the address doesn't enter, or of a lookup that comes after
+   its match.
+9. Whatever `--ip` warns of, the whole report lists too.
 
 ## Other rules that a user would notice
 - A loop or a broken term is listed once, with the shortest chain to its policy. Loops that pass
@@ -35,6 +31,18 @@
 - Terms after `all`, and a `redirect` beside one, are never read. They cost nothing, make no loop,
   and get a warning, which also says if their target is missing. A mistyped one is still invalid,
   and another modifier, such as `exp`, is as good there as anywhere.
+- A mistyped term fails only the addresses that reach it, though a strict receiver rejects its whole
+  record. That goes by the order of reading, in which a `redirect` is last, so
+  `redirect=b.example oops` fails everyone.
+- An `mx` with more than ten hosts, and a loop of CNAMEs behind `a` or `mx`, get warnings and fail
+  nobody.
+- Unless the result is a permerror, `--ip` ends with a warning of the first place where a strict
+  receiver would stop, by the way that the address came. The reading on past an unsupported term
+  doesn't count. If several reasons hold at one term, the first of these is given:
+  1. The address enters a record that has an invalid term anywhere, even after `all`. This is met
+     before any of the record's terms is read, and names the invalid term that's written first.
+  2. An `mx` has more than ten hosts.
+  3. An `a` or `mx` meets a loop of CNAMEs, at its own name or at any of its mail hosts.
 - A second `redirect` or `exp` is an invalid term where it stands. The first `redirect` is read last,
   so no address gets to it past the second.
 - An include or a redirect is broken if its target has no SPF record, has several, or is a loop of

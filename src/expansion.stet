@@ -82,8 +82,8 @@ fn Walk.visit(edit self, step: Step) {
   if is_counted { @spend(1) }
   remark = match step.action {
     :include(target) | :redirect(target) => return @follow(step, target)
-    :hosts(spans) if spans.is_empty() => "  [no addresses]"
-    :hosts(spans) => "  = {spans.map(span => span.describe()).join(", ")}"
+    :hosts(found) if found.networks.is_empty() => "  [no addresses]"
+    :hosts(found) => "  = {found.networks.map(span => span.describe()).join(", ")}"
     :broken(_) => "  [broken]"
     :unsupported(_) => "  [unsupported]"
     :invalid(_) => "  [invalid]"

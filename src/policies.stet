@@ -4,11 +4,18 @@ import ./addresses { Span }
 import ./dns { Zone }
 import ./spf { Qualifier }
 
+// What DNS says about an `a` or `mx` term. Only `networks` has a part in any result.
+pub data HostLookup {
+  networks: List<Span> = [],
+  has_many_hosts: Bool = false,  // more than an mx may have
+  has_alias_loop: Bool = false,  // at the term's own name, or at a mail host's
+}
+
 // What a term does. A policy's number is its index in the list that `gather` returns.
 pub type Action =
   | all
   | network(Span)
-  | hosts(List<Span>)  // a or mx
+  | hosts(HostLookup)  // a or mx
   | include(policy: Size)
   | redirect(policy: Size)
   | broken(reason: Text)  // an include or a redirect that has no policy to go to
@@ -26,6 +33,7 @@ pub data Policy {
   domain: Text,
   steps: List<Step> = [],
   unread: List<spf.Term> = [],
+  first_invalid: Text? = none,  // of all its terms, in the order that they're written
   warnings: List<Warning> = [],
   reached_by: Position? = none,  // the last step of the shortest chain that leads here
 }
@@ -88,13 +96,15 @@ fn find_record(zone: Zone, domain: Str) -> Text {
 }
 
 // Looks up a name for an `a` or `mx` term, for which finding nothing only means no match.
-fn look_up_hosts(
+fn HostLookup.ask(
+  edit self,
   zone: Zone,
   name: Str,
   question: dns.Question,
   edit notes: List<Text>,
 ) -> dns.Records {
   zone.look_up(name, question) catch problem {
+    @has_alias_loop = true
     notes.push(describe(problem))
     dns.Records {}
   }
@@ -109,31 +119,36 @@ fn can_match(network: Span, edit notes: List<Text>) -> Bool {
   false
 }
 
-fn host_networks(zone: Zone, name: Str, hosts: spf.Hosts, edit notes: List<Text>) -> List<Span> {
-  found = look_up_hosts(zone, name, :addresses, edit notes).addresses
+fn look_up_a(zone: Zone, name: Str, hosts: spf.Hosts, edit notes: List<Text>) -> HostLookup {
+  var lookup = HostLookup {}
+  found = lookup.ask(zone, name, :addresses, edit notes).addresses
   if found.is_empty() { notes.push("{name} has no A or AAAA record in the file") }
   networks = found.map(address => {
     Span.around(address, if address is :v4(_) { hosts.v4_prefix } else { hosts.v6_prefix })
   })
 
-  networks.filter(network => can_match(network, edit notes))
+  lookup.networks = networks.filter(network => can_match(network, edit notes))
+  lookup
 }
 
-fn mail_networks(zone: Zone, name: Str, hosts: spf.Hosts, edit notes: List<Text>) -> List<Span> {
-  found = look_up_hosts(zone, name, :mail_hosts, edit notes).mail_hosts
+fn look_up_mx(zone: Zone, name: Str, hosts: spf.Hosts, edit notes: List<Text>) -> HostLookup {
+  var lookup = HostLookup {}
+  found = lookup.ask(zone, name, :mail_hosts, edit notes).mail_hosts
   if found.is_empty() { notes.push("{name} has no mail host in the file") }
   if found.size > max_mail_hosts {
+    lookup.has_many_hosts = true
     notes.push(
       "{name} has {found.size} mail hosts, and receivers may reject more than {max_mail_hosts}"
     )
   }
 
-  var networks = List<Span>()
   for host in found {
-    networks.append(host_networks(zone, host, hosts, edit notes))
+    of_host = look_up_a(zone, host, hosts, edit notes)
+    if of_host.has_alias_loop { lookup.has_alias_loop = true }
+    lookup.networks.append(of_host.networks)
   }
 
-  networks
+  lookup
 }
 
 fn unread_warning(zone: Zone, term: spf.Term) -> Warning {
@@ -181,8 +196,8 @@ fn Search.action_of(
   match meaning {
     :all => :all
     :network(span) => if can_match(span, edit notes) { :network(span) } else { :no_effect }
-    :a(hosts) => :hosts(host_networks(zone, hosts.domain else own_domain, hosts, edit notes))
-    :mx(hosts) => :hosts(mail_networks(zone, hosts.domain else own_domain, hosts, edit notes))
+    :a(hosts) => :hosts(look_up_a(zone, hosts.domain else own_domain, hosts, edit notes))
+    :mx(hosts) => :hosts(look_up_mx(zone, hosts.domain else own_domain, hosts, edit notes))
     :include(domain) | :redirect(domain) => {
       target = @number_of(zone, domain, at) catch missing { return :broken(missing.reason) }
       if meaning is :include(_) { :include(target) } else { :redirect(target) }
@@ -217,6 +232,7 @@ fn Search.fill_in(edit self, zone: Zone, number: Size) {
   unread_terms = record.unread.filter(term => term.meaning is not :other_modifier | :invalid(_))
   @found[number].warnings.append(unread_terms.map(term => unread_warning(zone, term)))
   @found[number].warnings.append(modifier_warnings(record))
+  @found[number].first_invalid = record.first_invalid
   @found[number].unread = record.unread
 }
 

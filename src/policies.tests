@@ -1,8 +1,8 @@
 import ./fixtures { policies_of }
 
 fn networks(step: Step) -> List<Text> {
-  :hosts(spans) = step.action else panic("an a or mx term")
-  spans.map(span => span.describe())
+  :hosts(found) = step.action else panic("an a or mx term")
+  found.networks.map(span => span.describe())
 }
 
 fn warnings(policy: Policy) -> List<Text> {

@@ -43,7 +43,7 @@ pub spec fn read_steps(
   match step.action {
     :all => is_match = true
     :network(network) => is_match = holds(network, family, ip)
-    :hosts(networks) => is_match = any network in networks { holds(network, family, ip) }
+    :hosts(found) => is_match = any network in found.networks { holds(network, family, ip) }
     :include(target) | :redirect(target) => {
       if open.has(target) { return Answer { outcome: :in_loop, lookups, chain } }
       inner = read_steps(

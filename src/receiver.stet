@@ -23,7 +23,9 @@ pub type Outcome =
 // budget, `lookups` counts it.
 pub data Verdict { outcome: Outcome, lookups: Int, chain: List<Position> = [] }
 
-pub data Range { span: Span, verdict: Verdict }
+// `trail` has every lookup on the way to the verdict, in order, even inside includes that didn't
+// match. It ends with the one that's over the budget, if any is.
+pub data Range { span: Span, verdict: Verdict, trail: List<Position> }
 
 // What one trace holds constant.
 data Query { gathered: [Policy], rules: Rules, address: Address }
@@ -81,6 +83,7 @@ fn read_policy(
   open: [Size],
   spent: Int,
   edit same_until: i128,
+  edit trail: List<Position>,
 ) -> Verdict {
   proved require query.address.number <= same_until
   claim query.address.number <= same_until <= old same_until
@@ -104,7 +107,11 @@ fn read_policy(
     }
 
     here = Position { policy, step: index }
-    if step.action.costs_lookup() { lookups += 1 }
+    if step.action.costs_lookup() {
+      lookups += 1
+      trail.push(here)
+    }
+
     if lookups > query.rules.budget {
       return Verdict { outcome: :out_of_lookups, lookups, chain: [here] }
     }
@@ -115,13 +122,13 @@ fn read_policy(
         if not is_in(network, query.address, edit same_until) { continue }
         :matched(step.qualifier)
       }
-      :hosts(networks) => {
-        if not is_in_any(networks, query.address, edit same_until) { continue }
+      :hosts(found) => {
+        if not is_in_any(found.networks, query.address, edit same_until) { continue }
         :matched(step.qualifier)
       }
       :include(target) | :redirect(target) if open.has(target) => :in_loop
       :include(target) => {
-        inner = read_policy(query, target, open + [target], lookups, edit same_until)
+        inner = read_policy(query, target, open + [target], lookups, edit same_until, edit trail)
         lookups = inner.lookups
 
         // An include matches only if its policy passes the address, but its errors are ours too.
@@ -134,7 +141,7 @@ fn read_policy(
         return Verdict { outcome: outer, lookups, chain: [here] + inner.chain }
       }
       :redirect(target) => {
-        inner = read_policy(query, target, open + [target], lookups, edit same_until)
+        inner = read_policy(query, target, open + [target], lookups, edit same_until, edit trail)
         return Verdict { ..inner, chain: [here] + inner.chain }
       }
       :broken(_) => :broken
@@ -183,10 +190,10 @@ pub fn trace(gathered: [Policy], rules: Rules, span: Span) -> List<Range> {
         == if span.first <= ip < first { 1 } else { 0 }
     }
 
-    var last = span.last
+    var last = span.last, trail = List<Position>()
     query = Query { gathered, rules, address: Address { family: span.family, number: first } }
-    verdict = read_policy(query, 0, [0], 0, edit last)
-    ranges.push(Range { span: Span { family: span.family, first, last }, verdict })
+    verdict = read_policy(query, 0, [0], 0, edit last, edit trail)
+    ranges.push(Range { span: Span { family: span.family, first, last }, verdict, trail })
     if last == span.last { return ranges }
     first = last + 1
   }

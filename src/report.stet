@@ -157,7 +157,8 @@ pub fn on_address(gathered: [Policy], sender: addr.Addr) -> Report {
   [part] = senders.fates(gathered, only) else panic("one address has one fate")
   prove reading.holds(only, only.family, address.number)
   prove part.fate.is_right(gathered, only.family, address.number)
-  details = sender_text.describe_fate(gathered, part.fate, policies.has_unsupported(gathered))
+  var details = sender_text.describe_fate(gathered, part.fate, policies.has_unsupported(gathered))
+  if sender_text.describe_strict_stop(gathered, part) is some(warning) { details.push(warning) }
   Report {
     lines: ["SPF result for {gathered[0].domain}"] + entry([only.describe()], details),
     status: match part.fate.verdict.outcome {

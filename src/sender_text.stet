@@ -3,7 +3,8 @@ import ./addresses { Family, Span }
 import ./chains
 import ./policies { Policy, lookup_budget }
 import ./receiver { Verdict }
-import ./senders { Fate, Group }
+import ./senders { Fate, Group, Part }
+import ./strict
 
 fn describe_verdict(gathered: [Policy], verdict: Verdict, budget: Int) -> Text {
   chain = chains.describe(gathered, verdict.chain)
@@ -35,6 +36,14 @@ pub fn describe_fate(gathered: [Policy], fate: Fate, has_unsupported: Bool) -> L
   }
 
   [actual, "{condition}: {describe_verdict(gathered, meant, senders.what_if_rules.budget)}"]
+}
+
+// A permerror gets no warning, since its mail bounces at any receiver.
+pub fn describe_strict_stop(gathered: [Policy], part: Part) -> Text? {
+  if part.fate.verdict.outcome is :out_of_lookups | :in_loop | :broken | :invalid { return none }
+  stop = try strict.first_stop(gathered, part.trail)
+  lead = chains.describe(gathered, stop.lead)
+  "warning: a strict receiver stops at {lead} -> {stop.term} ({stop.reason.label})"
 }
 
 // The group that has a family's widest range is nearly always the gaps between the listed networks.

@@ -1,6 +1,6 @@
 // Sorts every sending address into groups that fare the same way, for the same reason.
 import ./addresses { Family, Span }
-import ./policies { Policy, lookup_budget }
+import ./policies { Policy, Position, lookup_budget }
 import ./promises
 import ./reading { Answer, holds }
 import ./receiver { Rules, Verdict }
@@ -10,7 +10,9 @@ import ./receiver { Rules, Verdict }
 pub const what_if_rules = Rules { budget: 100, skips_unsupported: true }
 
 pub data Fate { verdict: Verdict, what_if: Verdict? = none }
-pub data Part { span: Span, fate: Fate }
+
+// `trail` has the lookups of the real reading, and none from reading on.
+pub data Part { span: Span, fate: Fate, trail: List<Position> }
 pub data Group { fate: Fate, spans: List<Span> }
 
 // In the report's order. An authorized sender is one that would pass if it had enough lookups.
@@ -80,9 +82,14 @@ pub fn fates(gathered: [Policy], span: Span) -> List<Part> {
       parts.append(pieces.map(piece => Part {
         span: piece.span,
         fate: Fate { verdict: range.verdict, what_if: piece.verdict },
+        trail: range.trail,
       }))
     } else {
-      parts.push(Part { span: range.span, fate: Fate { verdict: range.verdict } })
+      parts.push(Part {
+        span: range.span,
+        fate: Fate { verdict: range.verdict },
+        trail: range.trail,
+      })
     }
   }
 

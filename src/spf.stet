@@ -28,7 +28,8 @@ pub type Meaning =
 pub data Term { text: Text, qualifier: Qualifier, meaning: Meaning }
 
 // `terms` is in the order that a receiver reads them. It never reads those in `unread`.
-pub data Record { terms: List<Term>, unread: List<Term> }
+// `first_invalid` goes by the order in which they're written.
+pub data Record { terms: List<Term>, unread: List<Term>, first_invalid: Text? }
 
 // Ends the parsing of a term that can't be followed.
 type Unusable = unsupported(Text) | invalid(Text)
@@ -151,23 +152,23 @@ pub fn parse(text: Str) -> Record {
   require is_record(text)
 
   var terms = List<Term>(), redirects = List<Term>(), modifiers = Set<Text>()
+  var first_invalid: Text? = none
   for word in text["v=spf1".size..].split(' ') {
     if word.is_empty() { continue }
-    term = parse_term(word)
+    var term = parse_term(word)
     modifier = if word.cut('=') is (name, some(_)) { name.lower_ascii() } else { "" }
-    if modifier[..] is "redirect" | "exp" and modifiers.has(modifier) {
-      terms.push(Term { ..term, meaning: :invalid("a policy may have only one {modifier}") })
-    } else if modifier == "redirect" {
-      redirects.push(term)
-    } else {
-      terms.push(term)
+    is_repeat = modifier[..] is "redirect" | "exp" and modifiers.has(modifier)
+    if is_repeat {
+      term.meaning = :invalid("a policy may have only one {modifier}")
     }
 
+    if term.meaning is :invalid(_) and first_invalid is none { first_invalid = word }
+    if modifier == "redirect" and not is_repeat { redirects.push(term) } else { terms.push(term) }
     modifiers.add(modifier)
   }
 
   terms.append(redirects)
-  all_at = terms.find_where(term => term.meaning is :all) else return Record { terms, unread: [] }
-  unread = terms.split_off(all_at + 1)
-  Record { terms, unread }
+  read_count = terms.find_where(term => term.meaning is :all).map(at => at + 1) else terms.size
+  unread = terms.split_off(read_count)
+  Record { terms, unread, first_invalid }
 }
