@@ -74,3 +74,66 @@ test "a sender that an mx matches is warned if it has more than ten hosts" with 
     "warning: a strict receiver stops at d.test -> mx (more than ten mail hosts)",
   ])
 }
+
+const v4_only_hosts: List<Text> = [
+  "d.test a:h1.test a:h2.test a:h3.test ip6:2001:db8::/32 -all",
+  "h1.test A 192.0.2.1",
+  "h2.test A 192.0.2.2",
+  "h3.test A 192.0.2.3",
+]
+
+test "an IPv6 sender is warned of the third host that has only an A record" with scenarios {
+  expect_details("2001:db8::1", v4_only_hosts.map(line => line[..]), 0, [
+    "pass after 3 lookups, by d.test -> ip6:2001:db8::/32",
+    "warning: a strict receiver stops at d.test -> a:h3.test (a third lookup that finds nothing)",
+  ])
+}
+
+test "the whole report warns of that host too" with scenarios {
+  expect_run("", v4_only_hosts.map(line => line[..]), CommandResult {
+    stdout: """
+      SPF report for d.test
+        Reading the whole policy takes 3 lookups. A receiver allows 10.
+        No address runs out of lookups.
+        Found 1 warning.
+
+      Expanded policy (lookups are numbered, with ! past the budget)
+            d.test
+         1    a:h1.test  = 192.0.2.1
+         2    a:h2.test  = 192.0.2.2
+         3    a:h3.test  = 192.0.2.3
+              ip6:2001:db8::/32
+              -all
+
+      Warnings
+        d.test -> a:h3.test
+            for some IPv6 senders this is the third lookup that finds nothing, and receivers may reject more than 2
+
+      Addresses that get an answer within the budget
+        192.0.2.1
+            pass after 1 lookup, by d.test -> a:h1.test
+        192.0.2.2
+            pass after 2 lookups, by d.test -> a:h2.test
+        192.0.2.3
+            pass after 3 lookups, by d.test -> a:h3.test
+        2001:db8::/32
+            pass after 3 lookups, by d.test
+        every IPv4 address that isn't in another range of this report (2 ranges)
+        every IPv6 address that isn't in another range of this report (2 ranges)
+            fail after 3 lookups, by d.test -> -all
+
+      """,
+  })
+}
+
+test "includes share the count of empty lookups, and a repeat counts again" with scenarios {
+  lines = [
+    "d.test mx include:b.test include:c.test -all",
+    "b.test a:gone.test",
+    "c.test include:b.test",
+  ]
+  expect_details("192.0.2.1", lines, 1, [
+    "fail after 6 lookups, by d.test -> -all",
+    "warning: a strict receiver stops at d.test -> include:c.test -> include:b.test -> a:gone.test (a third lookup that finds nothing)",
+  ])
+}
