@@ -30,24 +30,34 @@ pub data Check { ending: Ending, lookups: Int, chain: List<Term> = [] }
 data Habits { budget: Int = 10, skips_unsupported: Bool = false, sees_loops: Bool = true }
 
 // A place where a strict receiver would stop. `chain` is the way that the address came there.
-pub data Objection { chain: List<Term>, reason: Text }
+pub data Objection { chain: List<Term>, place: Place, reason: Text }
+
+// A term, by its policy and its index in the order of reading.
+pub data Place { domain: Text, index: Int }
+
+pub const third_empty = "a third lookup that finds nothing"
 
 // A strict receiver that reads along, and notes each objection in place of stopping.
-data Onlooker { way: List<Term> = [], objections: List<Objection> = [] }
+data Onlooker { way: List<Term> = [], empty_lookups: Int = 0, objections: List<Objection> = [] }
 
-fn Onlooker.object(edit self, term: Term, reason: Str) {
-  @objections.push(Objection { chain: @way + [term], reason })
+fn Onlooker.object(edit self, term: Term, place: Place, reason: Str) {
+  @objections.push(Objection { chain: @way + [term], place, reason })
 }
 
-fn Onlooker.enter(edit self, written: [Term]) {
-  if written.first_where(term => term.meaning is :mistyped) is some(term) {
-    @object(term, "an invalid term")
+fn Onlooker.enter(edit self, domain: Str, written: [Term]) {
+  term = written.first_where(term => term.meaning is :mistyped) else return
+  (in_order, unread) = reading_order(written)
+  index = (in_order + unread).find(term) else panic("no term is lost")
+  @object(term, Place { domain, index }, "an invalid term")
+}
+
+fn Onlooker.read(edit self, term: Term, place: Place, ip: Addr) {
+  if term.flaws.has(:eleven_hosts) { @object(term, place, "more than ten mail hosts") }
+  if term.flaws.has(:alias_loop) { @object(term, place, "a loop of CNAMEs") }
+  if term.flaws.has(if ip is :v4(_) { :nothing_for_v4 } else { :nothing_for_v6 }) {
+    @empty_lookups += 1
+    if @empty_lookups == 3 { @object(term, place, third_empty) }
   }
-}
-
-fn Onlooker.read(edit self, term: Term) {
-  if term.flaws.has(:eleven_hosts) { @object(term, "more than ten mail hosts") }
-  if term.flaws.has(:alias_loop) { @object(term, "a loop of CNAMEs") }
 }
 
 fn check_host(
@@ -59,13 +69,13 @@ fn check_host(
   edit onlooker: Onlooker,
 ) -> Check {
   var lookups = spent
-  written = world.policies[path[path.size - 1]]
-  onlooker.enter(written)
-  for term in reading_order(written).0 {
+  domain = path[path.size - 1]
+  onlooker.enter(domain, world.policies[domain])
+  for index, term in reading_order(world.policies[domain]).0 {
     if needs_lookup(term) { lookups += 1 }
     here = Check { ending: :matched(term.result), lookups, chain: [term] }
     if lookups > habits.budget { return Check { ..here, ending: :out_of_lookups } }
-    onlooker.read(term)
+    onlooker.read(term, Place { domain, index }, ip)
     match term.meaning {
       :networks(listed) | :hosts(listed) => if listed.any(network => network.contains_exact(ip)) {
         return here

@@ -1,7 +1,8 @@
 // Checks the loops and faulty terms in the printed report against a search of every path. Each
 // printed chain is followed through the generated world, term by term.
+import addr { Addr }
 import ./fixtures
-import ./model { Found }
+import ./model { Found, Place }
 import ./printout { Entry, Printout }
 import ./report
 import ./worlds { Drawn, World, root }
@@ -85,6 +86,73 @@ fn why_broken(domain: Str) -> Text {
   }
 }
 
+// The report takes the policies in the order that they're first named, level by level.
+fn policy_order(world: World) -> List<Text> {
+  var order: List<Text> = [root], next = 0
+  while next < order.size {
+    for term in model.reading_order(world.policies[order[next]]).0 {
+      target = model.target_of(term) else continue
+      if world.policies.has(target) { order.push_unique(target) }
+    }
+
+    next += 1
+  }
+
+  order
+}
+
+fn family_of(ip: Addr) -> Str {
+  if ip.unmapped() is :v4(_) { "IPv4" } else { "IPv6" }
+}
+
+fn third_empty_message(family: Str) -> Text {
+  "for some {family} senders this is the third lookup that finds nothing, and receivers may reject more than 2"
+}
+
+// These end the warnings: those for IPv4 and then for IPv6, each by policy and then by term.
+fn check_third_empty_lookups(world: World, entries: [Entry]) {
+  var thirds = Set<(Text, Place)>()
+  for ip in world.edges() {
+    for objection in model.objections(world, ip) {
+      if objection.reason == model.third_empty { thirds.add((family_of(ip), objection.place)) }
+    }
+  }
+
+  var expected = List<((Text, Text, Int), Text)>()
+  shortest = nearest(model.reached(world))
+  for family in ["IPv4", "IPv6"] {
+    for domain in policy_order(world) {
+      for index, found in shortest.filter(found => found.path.last() == domain) {
+        if thirds.has((family, Place { domain, index })) {
+          expected.push((place_of(found), third_empty_message(family)))
+        }
+      }
+    }
+  }
+
+  first = entries.find_where(entry => entry.details[0].contains("third lookup")) else entries.size
+  expect entries[first..].map(entry => (place_of(follow(world, entry)), entry.details[0]))
+    == expected
+}
+
+// Whatever --ip warns of is listed under the same term of the same policy.
+fn check_stops_are_listed(world: World, entries: [Entry]) {
+  listed = entries.map(entry => (place_of(follow(world, entry)), entry.details[0]))
+  for ip in world.edges() {
+    stop = model.warning(world, ip) else continue
+    words: Text = match stop.reason[..] {
+      "an invalid term" => "a strict receiver rejects this whole record"
+      "more than ten mail hosts" => "mail hosts, and receivers may reject more than 10"
+      "a loop of CNAMEs" => "its CNAME records form a loop"
+      else => third_empty_message(family_of(ip))
+    }
+
+    expect listed.any((((domain, text, _), message)) => {
+      domain == stop.place.domain and text == stop.chain.last()?.text and message.contains(words)
+    })
+  }
+}
+
 // A term that's never read gets a warning, which says if its target is missing too.
 fn check_warnings(world: World, entries: [Entry]) -> Int {
   never_read = "receivers never read it, because `all` ends the policy"
@@ -99,6 +167,7 @@ fn check_warnings(world: World, entries: [Entry]) -> Int {
     not found.is_read and found.term.meaning is not :mistyped | :modifier
   })
 
+  check_third_empty_lookups(world, entries)
   entries.size
 }
 
@@ -110,6 +179,7 @@ fn check_problems(world: World) {
     expect entry.details == [why_broken(follow(world, entry).target() else panic("an include"))]
   }
 
+  check_stops_are_listed(world, printed.entries("Invalid terms") + printed.entries("Warnings"))
   counts = [
     check_loops(world, printed.entries("Loops")).with_noun("loop", "loops"),
     check_terms(world, broken, found => found.is_broken(world))

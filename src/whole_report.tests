@@ -237,5 +237,5 @@ test "the likely worlds often warn for each reason, both in their first policy a
     }
   }
 
-  expect counts.size == 3 * 2 and counts.all((_, count) => count >= 5)
+  expect counts.size == 4 * 2 and counts.all((_, count) => count >= 5)
 }

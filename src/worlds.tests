@@ -16,7 +16,7 @@ pub type Meaning =
   | modifier
 
 // What a strict receiver dislikes about the DNS answers for an a or an mx.
-pub type Flaw = eleven_hosts | alias_loop
+pub type Flaw = eleven_hosts | alias_loop | nothing_for_v4 | nothing_for_v6
 
 // `result` is what the term's sign gives an address that it matches.
 pub data Term { text: Text, meaning: Meaning, result: Text = "pass", flaws: List<Flaw> = [] }
@@ -76,7 +76,10 @@ type Oddity =
   | circling_a
   | circling_mx
 
-// What's drawn for one term, or for a run of the same `a` term.
+// An a or an mx whose names lack some records.
+type Lack = v4_only | v6_only | mapped_only | no_mail_host | null_mx | bare_mail_hosts
+
+// What's drawn for one term, or for a run of the same `a` or `mx` term.
 type Choice =
   | ip4(Sign, Host, Width)
   | ip6(Sign, Host, Width)
@@ -85,6 +88,7 @@ type Choice =
   | own_a(Sign)
   | own_mx(Sign)
   | odd(Sign, Oddity)
+  | lacking(Sign, Lack, Repeats)
   | nowhere(Repeats)
   | include(Sign, Target)
   | include_next(Sign)
@@ -151,14 +155,31 @@ fn around_first_hosts(count: Int) -> List<Net> {
   List.filled_by(count, host => around_host(host, :one)).join([])
 }
 
+const nothing: List<Flaw> = [:nothing_for_v4, :nothing_for_v6]
+
 fn Oddity.term(self, sign: Sign) -> Term {
   (text, listed, flaws): (Str, List<Net>, List<Flaw>) = match self {
     :ten_hosts => ("mx:ten.test", around_first_hosts(10), [])
     :eleven_hosts => ("mx:eleven.test", around_first_hosts(11), [:eleven_hosts])
     :circling_host => ("mx:circling.test", around_first_hosts(1), [:alias_loop])
     :eleven_with_circling => ("mx:both.test", around_first_hosts(10), [:eleven_hosts, :alias_loop])
-    :circling_a => ("a:circle.test", [], [:alias_loop])
-    :circling_mx => ("mx:circle.test", [], [:alias_loop])
+    :circling_a => ("a:circle.test", [], nothing + [:alias_loop])
+    :circling_mx => ("mx:circle.test", [], nothing + [:alias_loop])
+  }
+
+  Term { ..sign.term(text, :hosts(listed)), flaws }
+}
+
+fn Lack.term(self, sign: Sign) -> Term {
+  (text, listed, flaws): (Str, List<Net>, List<Flaw>) = match self {
+    :v4_only => ("a:v4.test", [network(host_address(v4_hosts, 1), :one)], [:nothing_for_v6])
+    :v6_only => ("a:v6.test", [network(host_address(v6_hosts, 1), :one)], [:nothing_for_v4])
+
+    // Its AAAA record matches nobody, but an IPv6 sender's lookup does find it.
+    :mapped_only => ("a:mapped.test", [], [:nothing_for_v4])
+    :no_mail_host => ("mx:h1.test", [], nothing)
+    :null_mx => ("mx:null.test", [], nothing)
+    :bare_mail_hosts => ("mx:bare.test", [], [])
   }
 
   Term { ..sign.term(text, :hosts(listed)), flaws }
@@ -166,7 +187,13 @@ fn Oddity.term(self, sign: Sign) -> Term {
 
 // The records that those terms look up.
 fn odd_records() -> List<Text> {
-  var lines = List<Text>()
+  var lines: List<Text> = [
+    "v4.test A {host_address(v4_hosts, 1)}",
+    "v6.test AAAA {host_address(v6_hosts, 1)}",
+    "mapped.test AAAA ::ffff:0.0.0.1",
+    "null.test MX 0 .",
+    "bare.test MX 1 gone.test",
+  ]
   for (name, count) in [("ten", 10), ("eleven", 11), ("circling", 1), ("both", 10)] {
     for host in 0..count { lines.push("{name}.test MX 1 h{host}.test") }
   }
@@ -186,7 +213,8 @@ fn Choice.terms(self, own: Int) -> List<Term> {
     :own_a(sign) => sign.term("a", :hosts(around_host(own, :one)))
     :own_mx(sign) => sign.term("mx", :hosts(around_mail_hosts(own, :one)))
     :odd(sign, oddity) => oddity.term(sign)
-    :nowhere(_) => Term { text: "a:gone.test", meaning: :hosts([]) }
+    :lacking(sign, lack, _) => lack.term(sign)
+    :nowhere(_) => Term { text: "a:gone.test", meaning: :hosts([]), flaws: nothing }
     :include(sign, target) =>
       sign.term("include:{target.written(own)}", :include(target.domain(own)))
     :include_next(sign) => return Choice.include(sign, :next).terms(own)
@@ -197,7 +225,10 @@ fn Choice.terms(self, own: Int) -> List<Term> {
     :modifier => Term { text: "exp=why.test", meaning: :modifier }
   }
 
-  List.filled(if self is :a(_, _, _, repeats) | :nowhere(repeats) { repeats } else { 1 }, term)
+  match self {
+    :a(_, _, _, repeats) | :lacking(_, _, repeats) | :nowhere(repeats) => List.filled(repeats, term)
+    else => [term]
+  }
 }
 
 // The redirect is written first, to check that it's read last.
@@ -243,7 +274,7 @@ fn likely_choice(edit rng: random.Rng, own: Int) -> Choice {
   sign = if rng.chance(0.6) { Sign.plain } else { Sign.all[rng.below(5)] }
   host = rng.below(host_count)
   width = Width.all[rng.below(if rng.chance(0.8) { 3 } else { 6 })]
-  match rng.below(64) {
+  match rng.below(70) {
     0..=9 => :ip4(sign, host, width)
     10..=17 => :ip6(sign, host, width)
     18..=24 => :a(sign, host, width, rng.between(1, 4))
@@ -256,6 +287,7 @@ fn likely_choice(edit rng: random.Rng, own: Int) -> Choice {
     40 => if rng.chance(0.5) { :mistyped } else { :modifier }
     41 => :all(sign)
     42..=45 => :odd(sign, Oddity.all[rng.below(Oddity.all.size)])
+    46..=51 => :lacking(sign, Lack.all[rng.below(Lack.all.size)], rng.between(1, 3))
     else => if own == 3 and rng.chance(0.9) {
       :ip6(sign, host, width)
     } else {
