@@ -1,10 +1,6 @@
 # Notes
 
 ## Open questions
-- **Should the RFC's two other limits count?** They are two lookups that find nothing, and ten hosts
-  for one `mx`. SPEC.md gives only the limit of ten terms, so these fail nobody. An `mx` with more
-  hosts gets a warning, as does a name with no address at all. A host that has only A records gets
-  none, though an IPv6 sender finds nothing there, and a receiver may reject it at the third.
 - **May the report leave loops out unless `--full` is given?** SPEC.md says that every loop is shown,
   but a dozen policies that include each other have over a hundred million. So it lists 100 among
   the same policies, says that there are more, and lists them all with `--full`. That report is
@@ -34,8 +30,16 @@
 - A mistyped term fails only the addresses that reach it, though a strict receiver rejects its whole
   record. That goes by the order of reading, in which a `redirect` is last, so
   `redirect=b.example oops` fails everyone.
-- An `mx` with more than ten hosts, and a loop of CNAMEs behind `a` or `mx`, get warnings and fail
-  nobody.
+- Lookups that find nothing, an `mx` with more than ten hosts, and a loop of CNAMEs behind `a` or
+  `mx` get warnings and fail nobody.
+- An `a` finds nothing if its name has no address record of the sender's family, and an `mx` if its
+  name has no mail host. So a null MX finds nothing, as does a name that's a loop of CNAMEs. An `mx`
+  whose hosts lack addresses doesn't count, nor does an IPv6 sender's lookup of a mapped AAAA record.
+  All includes share the count, and a term that's read twice counts twice.
+- The whole report warns of each term that's the third to find nothing for some address, within that
+  address's ten lookups and whatever its result. The count ends with the result, so it doesn't go
+  past an unsupported term or round a loop. A term is listed once for each family. These come after
+  the other warnings, IPv4 first, and then by policy and by term.
 - Unless the result is a permerror, `--ip` ends with a warning of the first place where a strict
   receiver would stop, by the way that the address came. The reading on past an unsupported term
   doesn't count. If several reasons hold at one term, the first of these is given:
@@ -43,6 +47,7 @@
      before any of the record's terms is read, and names the invalid term that's written first.
   2. An `mx` has more than ten hosts.
   3. An `a` or `mx` meets a loop of CNAMEs, at its own name or at any of its mail hosts.
+  4. The term is the third lookup that finds nothing.
 - A second `redirect` or `exp` is an invalid term where it stands. The first `redirect` is read last,
   so no address gets to it past the second.
 - An include or a redirect is broken if its target has no SPF record, has several, or is a loop of

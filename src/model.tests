@@ -208,7 +208,7 @@ fn expect_same(gathered: [Policy], verdict: Verdict, checked: Check) {
 
 fn check_groups(world: World) {
   gathered = fixtures.policies_in(world.zone_file(), worlds.root)
-  groups = senders.groups(gathered)
+  groups = senders.groups(gathered, senders.everyone(gathered))
   for ip in world.edges() {
     address = Address.of(ip.unmapped())
     holders = groups.filter(group => {

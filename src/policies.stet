@@ -1,12 +1,13 @@
 // Gathers every policy that a domain leads to, and replaces each term's names with what DNS says
 // about them. It follows every include, however many lookups it would take to get there.
-import ./addresses { Span }
+import ./addresses { Family, Span }
 import ./dns { Zone }
 import ./spf { Qualifier }
 
 // What DNS says about an `a` or `mx` term. Only `networks` has a part in any result.
 pub data HostLookup {
   networks: List<Span> = [],
+  empty_for: List<Family> = [],  // the senders for whom the term's own name has nothing
   has_many_hosts: Bool = false,  // more than an mx may have
   has_alias_loop: Bool = false,  // at the term's own name, or at a mail host's
 }
@@ -40,8 +41,9 @@ pub data Policy {
 
 pub data NoPolicy { reason: Text }
 
-// Both are from RFC 7208, section 4.6.4.
+// These are from RFC 7208, section 4.6.4.
 pub const lookup_budget = 10
+pub const max_empty_lookups = 2
 const max_mail_hosts = 10
 
 // ptr, exists and macros only appear in terms that need a lookup.
@@ -127,6 +129,8 @@ fn look_up_a(zone: Zone, name: Str, hosts: spf.Hosts, edit notes: List<Text>) ->
     Span.around(address, if address is :v4(_) { hosts.v4_prefix } else { hosts.v6_prefix })
   })
 
+  // A record that matches nobody is still found.
+  lookup.empty_for = Family.all.filter(family => networks.all(network => network.family != family))
   lookup.networks = networks.filter(network => can_match(network, edit notes))
   lookup
 }
@@ -134,7 +138,11 @@ fn look_up_a(zone: Zone, name: Str, hosts: spf.Hosts, edit notes: List<Text>) ->
 fn look_up_mx(zone: Zone, name: Str, hosts: spf.Hosts, edit notes: List<Text>) -> HostLookup {
   var lookup = HostLookup {}
   found = lookup.ask(zone, name, :mail_hosts, edit notes).mail_hosts
-  if found.is_empty() { notes.push("{name} has no mail host in the file") }
+  if found.is_empty() {
+    lookup.empty_for = Family.all
+    notes.push("{name} has no mail host in the file")
+  }
+
   if found.size > max_mail_hosts {
     lookup.has_many_hosts = true
     notes.push(

@@ -1,8 +1,11 @@
 // Lists the loops and faulty terms, in every policy that the domain leads to, whether or not
-// an address would get that far.
+// an address would get that far. Only the warnings of empty lookups depend on the addresses.
+import ./addresses { Family }
 import ./chains
 import ./loops
-import ./policies { Policy, Position, is_linked }
+import ./policies { Policy, Position, is_linked, max_empty_lookups }
+import ./senders { Part }
+import ./strict
 
 pub table Kind | heading: Str                    | singular: Str                | plural: Str {
   in_loop      | "Loops"                         | "loop"                       | "loops"
@@ -84,4 +87,13 @@ pub fn find(gathered: [Policy], found_loops: loops.Loops) -> List<Problem> {
   }
 
   found
+}
+
+pub fn empty_lookup_warnings(gathered: [Policy], parts: [Part]) -> List<Problem> {
+  Family.all.flat_map(family => {
+    message = "for some {family.label} senders this is the third lookup that finds nothing, and receivers may reject more than {max_empty_lookups}"
+    strict.third_empty_lookups(gathered, parts, family).map(at => {
+      problem_at(gathered, at.policy, gathered[at.policy].steps[at.step].text, :warning, message)
+    })
+  })
 }

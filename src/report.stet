@@ -131,8 +131,9 @@ fn status_of(found: [Problem], groups: [Group]) -> Status {
 pub fn on_policy(gathered: [Policy], is_full: Bool) -> Report {
   expanded = expansion.expand(gathered)
   found_loops = loops.find(gathered, if is_full { none } else { brief_loop_limit })
-  found = problems.find(gathered, found_loops)
-  groups = senders.groups(gathered)
+  parts = senders.everyone(gathered)
+  found = problems.find(gathered, found_loops) + problems.empty_lookup_warnings(gathered, parts)
+  groups = senders.groups(gathered, parts)
 
   summary = [lookups_summary(expanded.lookups, found)]
     + senders_summary(groups)

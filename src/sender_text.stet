@@ -41,7 +41,7 @@ pub fn describe_fate(gathered: [Policy], fate: Fate, has_unsupported: Bool) -> L
 // A permerror gets no warning, since its mail bounces at any receiver.
 pub fn describe_strict_stop(gathered: [Policy], part: Part) -> Text? {
   if part.fate.verdict.outcome is :out_of_lookups | :in_loop | :broken | :invalid { return none }
-  stop = try strict.first_stop(gathered, part.trail)
+  stop = try strict.first_stop(gathered, part.span.family, part.trail)
   lead = chains.describe(gathered, stop.lead)
   "warning: a strict receiver stops at {lead} -> {stop.term} ({stop.reason.label})"
 }

@@ -186,8 +186,25 @@ fn add_span(edit spans: List<Span>, span: Span) {
 
 pub spec fn is_address(family: Family, ip: Int) -> Bool { family is :v6 or 0 <= ip < 1 << 32 }
 
+// Every address is in just one of the parts, which has its fate.
+pub spec fn cover_everyone(gathered: [Policy], parts: [Part]) -> Bool {
+  (every part in parts { part.is_right(gathered) }) and every family: Family {
+    every ip: i128 {
+      parts.count(part => holds(part.span, family, ip))
+        == if is_address(family, ip) { 1 } else { 0 }
+    }
+  }
+}
+
+pub fn everyone(gathered: [Policy]) -> List<Part> {
+  claim cover_everyone(gathered, result)
+
+  fates(gathered, Family.v4.everything()) + fates(gathered, Family.v6.everything())
+}
+
 // The groups are in order of how many lookups they take, with those that pass first.
-pub fn groups(gathered: [Policy]) -> List<Group> {
+pub fn groups(gathered: [Policy], parts: [Part]) -> List<Group> {
+  proved require cover_everyone(gathered, parts)
   claim every family: Family {
     every ip: i128 {
       result.sum(group => times_listed(group.spans, family, ip))
@@ -204,7 +221,6 @@ pub fn groups(gathered: [Policy]) -> List<Group> {
   }
 
   var by_fate = Map<Fate, List<Span>>()
-  parts = fates(gathered, Family.v4.everything()) + fates(gathered, Family.v6.everything())
   for index, part in parts {
     invariant every family: Family {
       every ip: i128 {
@@ -225,13 +241,6 @@ pub fn groups(gathered: [Policy]) -> List<Group> {
   }
 
   found = by_fate.map((fate, spans) => Group { fate, spans })
-  prove every family: Family {
-    every ip: i128 {
-      parts.count(part => holds(part.span, family, ip))
-        == if is_address(family, ip) { 1 } else { 0 }
-    }
-  }
-
   prove every family: Family {
     every ip: i128 {
       found.sum(group => times_listed(group.spans, family, ip))

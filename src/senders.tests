@@ -1,7 +1,8 @@
 import ./fixtures { policies_of }
 
 fn ranges_that_are(standing: Standing, lines: [Str]) -> List<List<Text>> {
-  groups(policies_of(lines))
+  gathered = policies_of(lines)
+  groups(gathered, everyone(gathered))
     .filter(group => group.fate.standing() == standing)
     .map(group => group.spans.map(span => span.describe()))
 }

@@ -2,6 +2,8 @@
 import server/scenarios { CommandResult, run_command }
 import ./fixtures
 import ./main
+import ./printout { Printout }
+import ./report
 
 fn expect_run(options: Str, lines: [Str], expected: CommandResult) {
   scenarios.run(main.main, autostart: false, () => {
@@ -136,4 +138,38 @@ test "includes share the count of empty lookups, and a repeat counts again" with
     "fail after 6 lookups, by d.test -> -all",
     "warning: a strict receiver stops at d.test -> include:c.test -> include:b.test -> a:gone.test (a third lookup that finds nothing)",
   ])
+}
+
+// Returns the terms that the whole report calls a third empty lookup, each after its family.
+fn third_empty_lookups(lines: [Str]) -> List<Text> {
+  printed = Printout.of(report.on_policy(fixtures.policies_of(lines), false).lines.join("\n"))
+  printed.entries("Warnings")
+    .filter(entry => entry.details[0].contains("third lookup"))
+    .map(entry => "{entry.details[0].words().list()[2]} {entry.subjects[0]}")
+}
+
+test "a third empty lookup is listed if it's the tenth lookup, but not the eleventh" {
+  others = each(7, 8)
+  policy = "d.test {"a ".repeat(others)} mx mx mx:last.test a"
+  expect third_empty_lookups([policy[..], "d.test A 192.0.2.1", "d.test AAAA ::1"])
+    == if others == 7 {
+      ["IPv4 d.test -> mx:last.test", "IPv6 d.test -> mx:last.test"]
+    } else {
+      []
+    }
+}
+
+test "empty lookups aren't counted past an unsupported term or round a loop" {
+  expect third_empty_lookups([each("d.test a a ptr a", "d.test a a include:d.test a")]).is_empty()
+}
+
+test "IPv4-mapped addresses aren't warned of as IPv6 senders" {
+  // Of IPv6, only the mapped addresses and the 2^32 before them get past the include. The first
+  // term takes away all or half of those before.
+  prefix = each(96, 97)
+  listed = third_empty_lookups([
+    "d.test ip6:::fffe:0:0/{prefix} include:b.test a a mx"[..],
+    "b.test -ip6:::fffe:0:0/95 ip6:::/0",
+  ])
+  expect listed.has("IPv4 d.test -> mx") and listed.has("IPv6 d.test -> mx") == (prefix == 97)
 }
