@@ -85,7 +85,8 @@ fn read_policy(
   edit same_until: i128,
   edit trail: List<Position>,
 ) -> Verdict {
-  proved require query.address.number <= same_until
+  proved require query.address.number <= same_until and spent <= query.rules.budget
+  claim result.lookups <= query.rules.budget or result.outcome is :out_of_lookups
   claim query.address.number <= same_until <= old same_until
   claim every ip: i128 {
     if query.address.number <= ip <= same_until {
@@ -99,6 +100,7 @@ fn read_policy(
   var lookups = spent
   steps = query.gathered[policy].steps
   for index, step in steps {
+    invariant lookups <= query.rules.budget
     invariant query.address.number <= same_until <= old same_until
     invariant every ip: i128 {
       if query.address.number <= ip <= same_until {
@@ -110,10 +112,9 @@ fn read_policy(
     if step.action.costs_lookup() {
       lookups += 1
       trail.push(here)
-    }
-
-    if lookups > query.rules.budget {
-      return Verdict { outcome: :out_of_lookups, lookups, chain: [here] }
+      if lookups > query.rules.budget {
+        return Verdict { outcome: :out_of_lookups, lookups, chain: [here] }
+      }
     }
 
     outcome: Outcome = match step.action {
