@@ -131,3 +131,21 @@ pub spec fn places_read(
 pub spec fn all_places_read(gathered: [Policy], rules: Rules, family: Family, ip: Int) -> [Place] {
   places_read(gathered, rules, family, ip, [0], Place { policy: 0, index: 0 }, 0)
 }
+
+// Lists the steps that cost a lookup, of those that are read from `start` on.
+pub spec fn lookups_made(
+  gathered: [Policy],
+  rules: Rules,
+  family: Family,
+  ip: Int,
+  open: [Size],
+  start: Place,
+  spent: Int,
+) -> [Place] {
+  places_read(gathered, rules, family, ip, open, start, spent)
+    .filter(place => step_at(gathered, place) is some(step) and cost(step) > 0)
+}
+
+pub spec fn all_lookups_made(gathered: [Policy], rules: Rules, family: Family, ip: Int) -> [Place] {
+  lookups_made(gathered, rules, family, ip, [0], Place { policy: 0, index: 0 }, 0)
+}

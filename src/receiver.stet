@@ -4,7 +4,7 @@
 // edge of a network that it tested. The next trace starts there.
 import ./addresses { Address, Span }
 import ./policies { Policy, Position }
-import ./reading { Answer, holds }
+import ./reading { Answer, Place, holds }
 import ./spf { Qualifier }
 
 // A real receiver has a budget of ten and skips nothing. Other rules answer "what if".
@@ -65,6 +65,45 @@ spec fn Query.answer(self, ip: Int, open: [Size], steps: [policies.Step], spent:
   reading.read_steps(@gathered, @rules, @address.family, ip, open, steps, spent)
 }
 
+spec fn Query.lookups_made(self, ip: Int, open: [Size], start: Place, spent: Int) -> [Place] {
+  reading.lookups_made(@gathered, @rules, @address.family, ip, open, start, spent)
+}
+
+// The lookups from a step on are its own, those inside it and, if it settles nothing, those after
+// it.
+proof fn lookups_by_step(
+  query: Query,
+  open: [Size],
+  start: Place,
+  step: policies.Step,
+  spent: Int,
+) {
+  require reading.step_at(query.gathered, start) == step
+  claim every ip: i128 {
+    own = if reading.cost(step) > 0 { [start] } else { [] }
+    inside = if step.action is :include(target) | :redirect(target)
+        and spent < query.rules.budget
+        and not open.has(target) {
+      query.lookups_made(ip, open + [target], Place { policy: target, index: 0 }, spent + 1)
+    } else {
+      []
+    }
+
+    alone = query.answer(ip, open, [step], spent)
+    later = if alone.outcome is :no_match and step.action is not :redirect(_) {
+      query.lookups_made(ip, open, Place { ..start, index: start.index + 1 }, alone.lookups)
+    } else {
+      []
+    }
+
+    query.lookups_made(ip, open, start, spent) == own + inside + later
+  }
+}
+
+pub spec fn places_of(trail: [Position]) -> [Place] {
+  trail.map(at => Place { policy: at.policy, index: at.step })
+}
+
 spec fn text_at(gathered: [Policy], at: Position) -> Text {
   reading.steps_of(gathered, at.policy).get(at.step)?.text else ""
 }
@@ -97,6 +136,13 @@ fn read_policy(
     }
   }
 
+  spec start = Place { policy, index: 0 }
+  claim every ip: i128 {
+    if query.address.number <= ip <= same_until {
+      places_of(trail) == places_of(old trail) + query.lookups_made(ip, open, start, spent)
+    }
+  }
+
   var lookups = spent
   steps = query.gathered[policy].steps
   for index, step in steps {
@@ -108,6 +154,14 @@ fn read_policy(
       }
     }
 
+    invariant every ip: i128 {
+      if query.address.number <= ip <= same_until {
+        places_of(old trail) + query.lookups_made(ip, open, start, spent)
+          == places_of(trail) + query.lookups_made(ip, open, Place { policy, index }, lookups)
+      }
+    }
+
+    proof lookups_by_step(query, open, Place { policy, index }, step, lookups)
     here = Position { policy, step: index }
     if step.action.costs_lookup() {
       lookups += 1
@@ -171,6 +225,7 @@ pub spec fn Range.is_right(self, gathered: [Policy], rules: Rules) -> Bool {
   every ip: i128 {
     if @span.first <= ip <= @span.last {
       @verdict.agrees_with(gathered, reading.answer(gathered, rules, @span.family, ip))
+        and places_of(@trail) == reading.all_lookups_made(gathered, rules, @span.family, ip)
     }
   }
 }

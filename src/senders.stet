@@ -2,7 +2,7 @@
 import ./addresses { Family, Span }
 import ./policies { Policy, Position, lookup_budget }
 import ./promises
-import ./reading { Answer, holds }
+import ./reading { Answer, Place, holds }
 import ./receiver { Rules, Verdict }
 
 // When an address runs out of lookups or meets an unsupported term, the policy is read on by these
@@ -45,6 +45,10 @@ pub spec fn meant_answer(gathered: [Policy], family: Family, ip: Int) -> Answer 
   reading.answer(gathered, Rules { budget: 100, skips_unsupported: true }, family, ip)
 }
 
+pub spec fn real_lookups(gathered: [Policy], family: Family, ip: Int) -> [Place] {
+  reading.all_lookups_made(gathered, Rules { budget: 10, skips_unsupported: false }, family, ip)
+}
+
 pub spec fn Fate.is_right(self, gathered: [Policy], family: Family, ip: Int) -> Bool {
   real = real_answer(gathered, family, ip)
   @verdict.agrees_with(gathered, real)
@@ -56,7 +60,10 @@ pub spec fn Fate.is_right(self, gathered: [Policy], family: Family, ip: Int) -> 
 
 pub spec fn Part.is_right(self, gathered: [Policy]) -> Bool {
   every ip: i128 {
-    if holds(@span, @span.family, ip) { @fate.is_right(gathered, @span.family, ip) }
+    if holds(@span, @span.family, ip) {
+      @fate.is_right(gathered, @span.family, ip)
+        and receiver.places_of(@trail) == real_lookups(gathered, @span.family, ip)
+    }
   }
 }
 
