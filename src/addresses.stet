@@ -39,8 +39,14 @@ pub fn Span.around(address: addr.Addr, prefix_length: Int) -> Span {
   Span { family: first.family, first: first.number, last: Address.of(network.last()).number }
 }
 
+pub spec fn is_mapped_address(family: Family, ip: Int) -> Bool {
+  family is :v6 and 0xffff_0000_0000 <= ip - i128.min_value() <= 0xffff_ffff_ffff
+}
+
 // Returns whether the span lies inside ::ffff:0:0/96, whose addresses stand for IPv4 ones.
 pub fn Span.is_mapped(self) -> Bool {
+  claim result == (is_mapped_address(@family, @first) and is_mapped_address(@family, @last))
+
   @family is :v6 and [@first, @last].all(end => to_addr(:v6, end).unmapped() is :v4(_))
 }
 

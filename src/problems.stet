@@ -90,6 +90,8 @@ pub fn find(gathered: [Policy], found_loops: loops.Loops) -> List<Problem> {
 }
 
 pub fn empty_lookup_warnings(gathered: [Policy], parts: [Part]) -> List<Problem> {
+  proved require senders.cover_everyone(gathered, parts)
+
   Family.all.flat_map(family => {
     message = "for some {family.label} senders this is the third lookup that finds nothing, and receivers may reject more than {max_empty_lookups}"
     strict.third_empty_lookups(gathered, parts, family).map(at => {

@@ -2,6 +2,8 @@
 // It only looks back over a reading that's finished, so it can't change a result.
 import ./addresses { Family }
 import ./policies { Policy, Position, lookup_budget, max_empty_lookups }
+import ./reading { Place, holds }
+import ./receiver { places_of }
 import ./senders { Part }
 
 pub table Reason | label: Str {
@@ -14,11 +16,39 @@ pub table Reason | label: Str {
 // `lead` is the way that the address came to the policy that has the term.
 pub data Stop { lead: List<Position>, term: Text, reason: Reason }
 
+pub spec fn finds_nothing(gathered: [Policy], family: Family, place: Place) -> Bool {
+  reading.step_at(gathered, place)?.action is some(:hosts(found)) and found.empty_for.has(family)
+}
+
+// The limits are spelled out, so that the claims don't take them from the code.
+pub spec fn is_third_empty(
+  gathered: [Policy],
+  family: Family,
+  lookups: [Place],
+  index: Int,
+) -> Bool {
+  0 <= index < min(lookups.size, 10)
+    and finds_nothing(gathered, family, lookups[index])
+    and lookups[..index].count(place => finds_nothing(gathered, family, place)) == 2
+}
+
 // Returns which of the lookups in `trail` is the third to find nothing, if that's within the
 // budget.
 fn find_third_empty(gathered: [Policy], family: Family, trail: [Position]) -> Size? {
+  claim every index: Int {
+    (result is some(found) and found == index)
+      == is_third_empty(gathered, family, places_of(trail), index)
+  }
+
   var empty_count = 0
   for index, at in trail.first_items(lookup_budget) {
+    invariant empty_count
+      == places_of(trail)[..index].count(place => finds_nothing(gathered, family, place))
+    invariant empty_count <= 2
+    invariant every earlier in 0..index {
+      not is_third_empty(gathered, family, places_of(trail), earlier)
+    }
+
     :hosts(found) = gathered[at.policy].steps[at.step].action else continue
     if found.empty_for.has(family) { empty_count += 1 }
     if empty_count > max_empty_lookups { return index }
@@ -27,14 +57,78 @@ fn find_third_empty(gathered: [Policy], family: Family, trail: [Position]) -> Si
   none
 }
 
+pub spec fn is_sender(family: Family, ip: Int) -> Bool {
+  senders.is_address(family, ip) and not addresses.is_mapped_address(family, ip)
+}
+
+pub spec fn is_third_empty_for(gathered: [Policy], family: Family, ip: Int, at: Position) -> Bool {
+  lookups = senders.real_lookups(gathered, family, ip)
+  any index in 0..lookups.size {
+    is_third_empty(gathered, family, lookups, index)
+      and lookups[index] == Place { policy: at.policy, index: at.step }
+  }
+}
+
+fn third_empty_of(gathered: [Policy], part: Part) -> Position? {
+  proved require part.is_right(gathered)
+  claim every at: Position {
+    every ip: i128 {
+      if holds(part.span, part.span.family, ip) {
+        (result == at) == is_third_empty_for(gathered, part.span.family, ip, at)
+      }
+    }
+  }
+
+  part.trail[try find_third_empty(gathered, part.span.family, part.trail)]
+}
+
 // Returns each step that's the third to find nothing for some sender of the family, in order.
 pub fn third_empty_lookups(gathered: [Policy], parts: [Part], family: Family) -> List<Position> {
+  proved require senders.cover_everyone(gathered, parts)
+  claim every at: Position {
+    every ip: i128 {
+      if is_sender(family, ip) and is_third_empty_for(gathered, family, ip, at) { result.has(at) }
+    }
+  }
+
+  claim every at in result {
+    any ip: i128 {
+      is_sender(family, ip) and is_third_empty_for(gathered, family, ip, at)
+    }
+  }
+
   var steps = Set<Position>()
-  for part in parts {
+  for index, part in parts {
+    invariant every done in parts[..index] {
+      every at: Position {
+        every ip: i128 {
+          if holds(done.span, family, ip)
+              and is_sender(family, ip)
+              and is_third_empty_for(gathered, family, ip, at) {
+            steps.has(at)
+          }
+        }
+      }
+    }
+
+    invariant every at in steps {
+      any ip: i128 {
+        is_sender(family, ip) and is_third_empty_for(gathered, family, ip, at)
+      }
+    }
+
     // A sender with an IPv4-mapped address is among the IPv4 parts.
     if part.span.family != family or part.span.is_mapped() { continue }
-    if find_third_empty(gathered, family, part.trail) is some(index) {
-      steps.add(part.trail[index])
+    prove holds(part.span, family, part.span.first) and holds(part.span, family, part.span.last)
+    prove parts.count(other => holds(other.span, family, part.span.first)) > 0
+    prove parts.count(other => holds(other.span, family, part.span.last)) > 0
+    prove is_sender(family, part.span.first) or is_sender(family, part.span.last)
+    if third_empty_of(gathered, part) is some(at) { steps.add(at) }
+  }
+
+  prove every ip: i128 {
+    if is_sender(family, ip) {
+      any part in parts { holds(part.span, family, ip) }
     }
   }
 
