@@ -3,7 +3,7 @@
 import ./addresses { Family }
 import ./policies { Policy, Step }
 import ./reading {
-  Place, all_places_read, answer, cost, places_read, read_steps, step_at, steps_of,
+  Place, all_places_read, answer, cost, places_read, read_steps, step_at, steps_of, target_at,
 }
 import ./receiver { Rules }
 
@@ -192,5 +192,55 @@ pub proof fn no_answer_rests_on_a_guess(
   if alone.outcome is :no_match and step.action is not :redirect(_) {
     next = Place { policy: start.policy, index: start.index + 1 }
     no_answer_rests_on_a_guess(gathered, rules, family, ip, open, next, alone.lookups)
+  }
+}
+
+// Unless it runs out or meets a loop, an address enters just the policies whose includes and
+// redirects it reads.
+pub proof fn policies_are_entered_by_lookups(
+  gathered: [Policy],
+  rules: Rules,
+  family: Family,
+  ip: Int,
+  open: [Size],
+  start: Place,
+  spent: Int,
+) {
+  require 0 <= start.index <= steps_of(gathered, start.policy).size
+  decreases (max(rules.budget - spent, 0), steps_of(gathered, start.policy).size - start.index)
+
+  spec places = places_read(gathered, rules, family, ip, open, start, spent)
+  spec settled = read_steps(
+    gathered,
+    rules,
+    family,
+    ip,
+    open,
+    steps_of(gathered, start.policy)[start.index..],
+    spent,
+  )
+  claim places.has(start)
+  claim every place in places {
+    place.policy == start.policy or any way in places { target_at(gathered, way) == place.policy }
+  }
+
+  claim if settled.outcome is not :out_of_lookups | :in_loop {
+    every way in places {
+      if target_at(gathered, way) is some(policy) { places.has(Place { policy, index: 0 }) }
+    }
+  }
+
+  step = step_at(gathered, start) else return
+  if step.action is :include(target) | :redirect(target)
+      and spent < rules.budget
+      and not open.has(target) {
+    inside = Place { policy: target, index: 0 }
+    policies_are_entered_by_lookups(gathered, rules, family, ip, open + [target], inside, spent + 1)
+  }
+
+  alone = read_steps(gathered, rules, family, ip, open, [step], spent)
+  if alone.outcome is :no_match and step.action is not :redirect(_) {
+    next = Place { policy: start.policy, index: start.index + 1 }
+    policies_are_entered_by_lookups(gathered, rules, family, ip, open, next, alone.lookups)
   }
 }

@@ -89,6 +89,10 @@ pub spec fn step_at(gathered: [Policy], place: Place) -> Step? {
   steps_of(gathered, place.policy).get(place.index)
 }
 
+pub spec fn target_at(gathered: [Policy], place: Place) -> Size? {
+  if step_at(gathered, place) is some(step) { step.action.target() } else { none }
+}
+
 // Lists all that's looked at for one address, from `start` on. It stops where the address is
 // settled, so it has neither the terms after a match nor the policies that only they lead to.
 pub spec fn places_read(

@@ -8,6 +8,7 @@ import ./problems { Problem }
 import ./reading
 import ./sender_text
 import ./senders { Group, Standing }
+import ./strict
 
 pub table Status | exit_code: u8 {
   sound          | 0
@@ -159,7 +160,10 @@ pub fn on_address(gathered: [Policy], sender: addr.Addr) -> Report {
   prove reading.holds(only, only.family, address.number)
   prove part.fate.is_right(gathered, only.family, address.number)
   var details = sender_text.describe_fate(gathered, part.fate, policies.has_unsupported(gathered))
-  if sender_text.describe_strict_stop(gathered, part) is some(warning) { details.push(warning) }
+  if strict.first_stop(gathered, part) is some(stop) {
+    details.push(sender_text.describe_stop(gathered, stop))
+  }
+
   Report {
     lines: ["SPF result for {gathered[0].domain}"] + entry([only.describe()], details),
     status: match part.fate.verdict.outcome {

@@ -3,7 +3,7 @@ import ./addresses { Family, Span }
 import ./chains
 import ./policies { Policy, lookup_budget }
 import ./receiver { Verdict }
-import ./senders { Fate, Group, Part }
+import ./senders { Fate, Group }
 import ./strict
 
 fn describe_verdict(gathered: [Policy], verdict: Verdict, budget: Int) -> Text {
@@ -38,10 +38,7 @@ pub fn describe_fate(gathered: [Policy], fate: Fate, has_unsupported: Bool) -> L
   [actual, "{condition}: {describe_verdict(gathered, meant, senders.what_if_rules.budget)}"]
 }
 
-// A permerror gets no warning, since its mail bounces at any receiver.
-pub fn describe_strict_stop(gathered: [Policy], part: Part) -> Text? {
-  if part.fate.verdict.outcome is :out_of_lookups | :in_loop | :broken | :invalid { return none }
-  stop = try strict.first_stop(gathered, part.span.family, part.trail)
+pub fn describe_stop(gathered: [Policy], stop: strict.Stop) -> Text {
   lead = chains.describe(gathered, stop.lead)
   "warning: a strict receiver stops at {lead} -> {stop.term} ({stop.reason.label})"
 }

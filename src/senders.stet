@@ -45,6 +45,10 @@ pub spec fn meant_answer(gathered: [Policy], family: Family, ip: Int) -> Answer 
   reading.answer(gathered, Rules { budget: 100, skips_unsupported: true }, family, ip)
 }
 
+pub spec fn real_places(gathered: [Policy], family: Family, ip: Int) -> [Place] {
+  reading.all_places_read(gathered, Rules { budget: 10, skips_unsupported: false }, family, ip)
+}
+
 pub spec fn real_lookups(gathered: [Policy], family: Family, ip: Int) -> [Place] {
   reading.all_lookups_made(gathered, Rules { budget: 10, skips_unsupported: false }, family, ip)
 }

@@ -1,6 +1,7 @@
 // Finds where a strict receiver would stop, though ours reads on (RFC 7208, sections 4.6 and 5).
 // It only looks back over a reading that's finished, so it can't change a result.
 import ./addresses { Family }
+import ./edits
 import ./policies { Policy, Position, lookup_budget, max_empty_lookups }
 import ./reading { Place, holds }
 import ./receiver { places_of }
@@ -135,16 +136,111 @@ pub fn third_empty_lookups(gathered: [Policy], parts: [Part], family: Family) ->
   steps.keys().sorted_by(at => (at.policy, at.step))
 }
 
-// Returns the first stop for an address that made the lookups in `trail`, and met no permerror.
-pub fn first_stop(gathered: [Policy], family: Family, trail: [Position]) -> Stop? {
+pub spec fn invalid_term_in(gathered: [Policy], policy: Size) -> Text? {
+  if policy < gathered.size { gathered[policy].first_invalid } else { none }
+}
+
+// Says whether the reason holds of the `a` or `mx` that's at this index of an address's lookups.
+pub spec fn holds_of_lookup(
+  gathered: [Policy],
+  family: Family,
+  lookups: [Place],
+  index: Int,
+  reason: Reason,
+) -> Bool {
+  0 <= index < lookups.size
+    and reading.step_at(gathered, lookups[index])?.action is some(:hosts(found))
+    and match reason {
+      :invalid_term => false
+      :many_hosts => found.has_many_hosts
+      :alias_loop => found.has_alias_loop
+      :third_empty => is_third_empty(gathered, family, lookups, index)
+    }
+}
+
+// The stop is in a record that the address enters, or at a lookup that it makes.
+pub spec fn Stop.is_met(self, gathered: [Policy], family: Family, ip: Int) -> Bool {
+  lookups = senders.real_lookups(gathered, family, ip)
+  if @reason is :invalid_term {
+    any place in senders.real_places(gathered, family, ip) {
+      invalid_term_in(gathered, place.policy) == @term
+    }
+  } else {
+    any index, place in lookups {
+      reading.step_at(gathered, place)?.text == @term
+        and holds_of_lookup(gathered, family, lookups, index, @reason)
+    }
+  }
+}
+
+pub spec fn meets_no_stop(gathered: [Policy], family: Family, ip: Int) -> Bool {
+  lookups = senders.real_lookups(gathered, family, ip)
+  (every place in senders.real_places(gathered, family, ip) {
+    invalid_term_in(gathered, place.policy) is none
+  })
+    and every index in 0..lookups.size {
+      every reason: Reason {
+        not holds_of_lookup(gathered, family, lookups, index, reason)
+      }
+    }
+}
+
+// Returns the first place where a strict receiver would stop for the part's addresses. A permerror
+// has none, since its mail bounces at any receiver.
+pub fn first_stop(gathered: [Policy], part: Part) -> Stop? {
+  proved require part.is_right(gathered)
+  claim every ip: i128 {
+    if holds(part.span, part.span.family, ip) and result is some(stop) {
+      stop.is_met(gathered, part.span.family, ip)
+    }
+  }
+
+  claim every ip: i128 {
+    if holds(part.span, part.span.family, ip) {
+      outcome = senders.real_answer(gathered, part.span.family, ip).outcome
+      if outcome is :matched(_) | :no_match | :undecided {
+        result is not none or meets_no_stop(gathered, part.span.family, ip)
+      } else {
+        result is none
+      }
+    }
+  }
+
+  if part.fate.verdict.outcome is :out_of_lookups | :in_loop | :broken | :invalid { return none }
+  spec family = part.span.family
+  prove every ip: i128 {
+    if holds(part.span, family, ip) {
+      entered(gathered, senders.real_places(gathered, family, ip), places_of(part.trail))
+    }
+  } by {
+    edits.policies_are_entered_by_lookups(
+      gathered,
+      receiver.Rules { budget: 10, skips_unsupported: false },
+      family,
+      ip,
+      [0],
+      Place { policy: 0, index: 0 },
+      0,
+    )
+  }
+
   if gathered[0].first_invalid is some(term) {
     return Stop { lead: [], term, reason: :invalid_term }
   }
 
   // This has a step in each policy that's open, ending with the latest lookup.
   var chain = List<Position>()
-  third_empty = find_third_empty(gathered, family, trail)
-  for index, at in trail {
+  third_empty = find_third_empty(gathered, part.span.family, part.trail)
+  for index, at in part.trail {
+    invariant every done in 0..index {
+      (if reading.target_at(gathered, places_of(part.trail)[done]) is some(policy) {
+        invalid_term_in(gathered, policy) is none
+      })
+        and every reason: Reason {
+          not holds_of_lookup(gathered, family, places_of(part.trail), done, reason)
+        }
+    }
+
     chain.truncate(chain.find_where(open => open.policy == at.policy) else chain.size)
     chain.push(at)
     step = gathered[at.policy].steps[at.step]
@@ -167,4 +263,14 @@ pub fn first_stop(gathered: [Policy], family: Family, trail: [Position]) -> Stop
   }
 
   none
+}
+
+spec fn entered(gathered: [Policy], places: [Place], lookups: [Place]) -> Bool {
+  places.has(Place { policy: 0, index: 0 })
+    and (every place in places {
+      place.policy == 0 or any way in lookups { reading.target_at(gathered, way) == place.policy }
+    })
+    and every way in lookups {
+      if reading.target_at(gathered, way) is some(policy) { places.has(Place { policy, index: 0 }) }
+    }
 }
