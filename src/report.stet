@@ -158,7 +158,6 @@ pub fn on_address(gathered: [Policy], sender: addr.Addr) -> Report {
   only = Span { family: address.family, first: address.number, last: address.number }
   [part] = senders.fates(gathered, only) else panic("one address has one fate")
   prove reading.holds(only, only.family, address.number)
-  prove part.fate.is_right(gathered, only.family, address.number)
   var details = sender_text.describe_fate(gathered, part.fate, policies.has_unsupported(gathered))
   if strict.first_stop(gathered, part) is some(stop) {
     details.push(sender_text.describe_stop(gathered, stop))

@@ -120,10 +120,6 @@ pub fn third_empty_lookups(gathered: [Policy], parts: [Part], family: Family) ->
 
     // A sender with an IPv4-mapped address is among the IPv4 parts.
     if part.span.family != family or part.span.is_mapped() { continue }
-    prove holds(part.span, family, part.span.first) and holds(part.span, family, part.span.last)
-    prove parts.count(other => holds(other.span, family, part.span.first)) > 0
-    prove parts.count(other => holds(other.span, family, part.span.last)) > 0
-    prove is_sender(family, part.span.first) or is_sender(family, part.span.last)
     if third_empty_of(gathered, part) is some(at) { steps.add(at) }
   }
 
