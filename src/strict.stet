@@ -1,11 +1,14 @@
 // Finds where a strict receiver would stop, though ours reads on (RFC 7208, sections 4.6 and 5).
 // It only looks back over a reading that's finished, so it can't change a result.
 import ./addresses { Family }
-import ./edits
 import ./policies { Policy, Position, lookup_budget, max_empty_lookups }
-import ./reading { Place, holds }
+import ./reading { holds }
 import ./receiver { places_of }
 import ./senders { Part }
+import ./strict_reading {
+  enters_by_lookups, finds_nothing, holds_of_lookup, invalid_term_in, is_met, is_sender,
+  is_third_empty, is_third_empty_for, meets_no_stop,
+}
 
 pub table Reason | label: Str {
   invalid_term   | "an invalid term"
@@ -16,22 +19,6 @@ pub table Reason | label: Str {
 
 // `lead` is the way that the address came to the policy that has the term.
 pub data Stop { lead: List<Position>, term: Text, reason: Reason }
-
-pub spec fn finds_nothing(gathered: [Policy], family: Family, place: Place) -> Bool {
-  reading.step_at(gathered, place)?.action is some(:hosts(found)) and found.empty_for.has(family)
-}
-
-// The limits are spelled out, so that the claims don't take them from the code.
-pub spec fn is_third_empty(
-  gathered: [Policy],
-  family: Family,
-  lookups: [Place],
-  index: Int,
-) -> Bool {
-  0 <= index < min(lookups.size, 10)
-    and finds_nothing(gathered, family, lookups[index])
-    and lookups[..index].count(place => finds_nothing(gathered, family, place)) == 2
-}
 
 // Returns which of the lookups in `trail` is the third to find nothing, if that's within the
 // budget.
@@ -56,18 +43,6 @@ fn find_third_empty(gathered: [Policy], family: Family, trail: [Position]) -> Si
   }
 
   none
-}
-
-pub spec fn is_sender(family: Family, ip: Int) -> Bool {
-  senders.is_address(family, ip) and not addresses.is_mapped_address(family, ip)
-}
-
-pub spec fn is_third_empty_for(gathered: [Policy], family: Family, ip: Int, at: Position) -> Bool {
-  lookups = senders.real_lookups(gathered, family, ip)
-  any index in 0..lookups.size {
-    is_third_empty(gathered, family, lookups, index)
-      and lookups[index] == Place { policy: at.policy, index: at.step }
-  }
 }
 
 fn third_empty_of(gathered: [Policy], part: Part) -> Position? {
@@ -132,62 +107,13 @@ pub fn third_empty_lookups(gathered: [Policy], parts: [Part], family: Family) ->
   steps.keys().sorted_by(at => (at.policy, at.step))
 }
 
-pub spec fn invalid_term_in(gathered: [Policy], policy: Size) -> Text? {
-  if policy < gathered.size { gathered[policy].first_invalid } else { none }
-}
-
-// Says whether the reason holds of the `a` or `mx` that's at this index of an address's lookups.
-pub spec fn holds_of_lookup(
-  gathered: [Policy],
-  family: Family,
-  lookups: [Place],
-  index: Int,
-  reason: Reason,
-) -> Bool {
-  0 <= index < lookups.size
-    and reading.step_at(gathered, lookups[index])?.action is some(:hosts(found))
-    and match reason {
-      :invalid_term => false
-      :many_hosts => found.has_many_hosts
-      :alias_loop => found.has_alias_loop
-      :third_empty => is_third_empty(gathered, family, lookups, index)
-    }
-}
-
-// The stop is in a record that the address enters, or at a lookup that it makes.
-pub spec fn Stop.is_met(self, gathered: [Policy], family: Family, ip: Int) -> Bool {
-  lookups = senders.real_lookups(gathered, family, ip)
-  if @reason is :invalid_term {
-    any place in senders.real_places(gathered, family, ip) {
-      invalid_term_in(gathered, place.policy) == @term
-    }
-  } else {
-    any index, place in lookups {
-      reading.step_at(gathered, place)?.text == @term
-        and holds_of_lookup(gathered, family, lookups, index, @reason)
-    }
-  }
-}
-
-pub spec fn meets_no_stop(gathered: [Policy], family: Family, ip: Int) -> Bool {
-  lookups = senders.real_lookups(gathered, family, ip)
-  (every place in senders.real_places(gathered, family, ip) {
-    invalid_term_in(gathered, place.policy) is none
-  })
-    and every index in 0..lookups.size {
-      every reason: Reason {
-        not holds_of_lookup(gathered, family, lookups, index, reason)
-      }
-    }
-}
-
 // Returns the first place where a strict receiver would stop for the part's addresses. A permerror
 // has none, since its mail bounces at any receiver.
 pub fn first_stop(gathered: [Policy], part: Part) -> Stop? {
   proved require part.is_right(gathered)
   claim every ip: i128 {
     if holds(part.span, part.span.family, ip) and result is some(stop) {
-      stop.is_met(gathered, part.span.family, ip)
+      is_met(stop, gathered, part.span.family, ip)
     }
   }
 
@@ -204,20 +130,8 @@ pub fn first_stop(gathered: [Policy], part: Part) -> Stop? {
 
   if part.fate.verdict.outcome is :out_of_lookups | :in_loop | :broken | :invalid { return none }
   spec family = part.span.family
-  prove every ip: i128 {
-    if holds(part.span, family, ip) {
-      entered(gathered, senders.real_places(gathered, family, ip), places_of(part.trail))
-    }
-  } by {
-    edits.policies_are_entered_by_lookups(
-      gathered,
-      receiver.Rules { budget: 10, skips_unsupported: false },
-      family,
-      ip,
-      [0],
-      Place { policy: 0, index: 0 },
-      0,
-    )
+  prove every ip: i128 { enters_by_lookups(gathered, family, ip) } by {
+    strict_reading.entering(gathered, family, ip)
   }
 
   if gathered[0].first_invalid is some(term) {
@@ -259,14 +173,4 @@ pub fn first_stop(gathered: [Policy], part: Part) -> Stop? {
   }
 
   none
-}
-
-spec fn entered(gathered: [Policy], places: [Place], lookups: [Place]) -> Bool {
-  places.has(Place { policy: 0, index: 0 })
-    and (every place in places {
-      place.policy == 0 or any way in lookups { reading.target_at(gathered, way) == place.policy }
-    })
-    and every way in lookups {
-      if reading.target_at(gathered, way) is some(policy) { places.has(Place { policy, index: 0 }) }
-    }
 }
