@@ -1,10 +1,7 @@
 # Notes
 
 ## Open questions
-- **May the report leave loops out unless `--full` is given?** SPEC.md says that every loop is shown,
-  but a dozen policies that include each other have over a hundred million. So it lists 100 among
-  the same policies, says that there are more, and lists them all with `--full`. That report is
-  built in memory, so it takes 1 GB for ten such policies, and ten times as much for each one more.
+None.
 
 ## Rules that must always hold
 1. An address that matches within ten lookups is never reported as failing because of something
@@ -13,7 +10,8 @@
    Nested includes share the one budget.
 3. A policy that is reached twice costs twice, and isn't called a loop.
 4. Every real loop and every missing include is shown with the chain that leads there, even if it
-   lies beyond the budget.
+   lies beyond the budget. Among the same policies, loops past the first 100 are shown only with
+   `--full`, and the report says that there are more.
 5. Every address gets exactly one result, and a range's result is true of every address in it.
 6. A macro, `ptr` or `exists` is never guessed at: an address that depends on one is undecided.
 7. A warning never changes an address's result, its count of lookups or an exit code.
@@ -70,6 +68,8 @@
   record that gives only such addresses matches nobody, and gets a warning.
 - A record that's in the file twice counts once, even if a TXT is cut into strings differently.
   Records of the obsolete type SPF are skipped, as receivers skip them.
-- A name's own records come before its CNAME, which is followed only if it has none of that kind.
+- A name's own records come before its CNAME, which is followed only if it has none of that kind. A
+  and AAAA are one kind.
 - A line that can't be understood stops the run, with its line number. So does a name of more than
   253 bytes, or one of the five record types in the hexadecimal form of RFC 3597.
+- Huge policies may take the time and memory that README.md gives under Speed.
