@@ -42,6 +42,15 @@ awk 'BEGIN {
   }
 }' | expect_report 1 '5,000 ranges of authorized senders run out of lookups.'
 
+# Each of 2,000 addresses leaves the include after the first empty lookup, and meets its third later.
+awk 'BEGIN {
+  print "p0.test TXT \"v=spf1 include:p1.test a mx -all\""
+  printf "p1.test TXT \"v=spf1 a"
+  for (j = 0; j < 2000; j++) printf " -ip4:10.0.%d.%d", j / 100, j % 100 * 2
+  print " a mx\""
+}' | expect_report 0 'for some IPv4 senders this is the third lookup that finds nothing'
+[ "$(grep -c 'third lookup' out)" = 3 ] || { echo "expected three such warnings"; exit 1; }
+
 # The policy is one record among half a million.
 awk 'BEGIN {
   for (i = 0; i < 500000; i++) printf "h%d.test. 300 IN A 192.0.2.%d\n", i, i % 256
