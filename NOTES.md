@@ -1,7 +1,17 @@
 # Notes
 
 ## Open questions
-None.
+The ticket for `--flatten` leaves these open. Each says what the program does for now.
+- What if its steps give records that break rule 10 or 11? Then it prints one of two refusals that
+  the ticket doesn't list, with exit code 1:
+  - `TERM is too long for a record`, if a term leaves no room for what has to follow it, even once
+    all that may be replaced has been. This comes in place of `it would still take N lookups`.
+  - `the new records wouldn't give the same results`, which comes last. A new name can hide a wildcard
+    that the policy relies on, as when the domain's own `mx` comes from one. Or the domain can't be
+    written in a record, since it has a `%` or is too long to have `_flat1.` before it.
+- Which comes first, a `--keep` that names nothing or a message in place of the records? The
+  `--keep` does, unless there's no policy, or a loop, a broken include or an invalid term.
+- May `ptr:NAME` move? It would mean the same, but the ticket says "the first `ptr`", so it's refused.
 
 ## Rules that must always hold
 1. An address that matches within ten lookups is never reported as failing because of something
@@ -18,6 +28,10 @@ None.
 8. `--ip` never warns of a record that the address doesn't enter, or of a lookup that comes after
    its match.
 9. Whatever `--ip` warns of, the whole report lists too.
+10. Published in place of the old record, the records that `--flatten` prints give every address,
+    within ten lookups, the result that the old policy would give it with no limit. An undecided
+    address stays undecided.
+11. This program reads those records back unchanged, and none exceeds 450 bytes.
 
 ## Other rules that a user would notice
 - A loop or a broken term is listed once, with the shortest chain to its policy. Loops that pass
@@ -72,4 +86,14 @@ None.
   and AAAA are one kind.
 - A line that can't be understood stops the run, with its line number. So does a name of more than
   253 bytes, or one of the five record types in the hexadecimal form of RFC 3597.
+- `--keep` compares a term as it was written, apart from case and qualifier. So `mx:r.test` doesn't
+  name an `mx` of r.test, and a final dot counts. It names every copy of the term. Nothing beyond a
+  kept `redirect` can be named.
+- `--flatten` replaces an include unless a term that's read in it, at any depth, is unsupported. A
+  `redirect` with a macro stays, as the last term. `%{D}` and `%{d2}` are `d` macros, but `%%{d}` isn't.
+- A new `ip6` network may span the IPv4-mapped addresses, but none is printed for those alone.
+- The file has a `_flat` name if it has a record of any type there or below it. A wildcard doesn't count.
+- What's left out of a record is listed in the order that it's written. A domain that `--flatten`
+  writes is in lower case, and its counts are worded as in the report, as in `1 lookup` and `1,200`.
+- The first new record is named for the domain, even if its old one came by a CNAME or a wildcard.
 - Huge policies may take the time and memory that README.md gives under Speed.
