@@ -67,3 +67,21 @@ pub fn Span.describe(self) -> Text {
 
   "{first} - {to_addr(@family, @last)}"
 }
+
+// Returns the fewest networks that hold just the span's addresses, in ascending order.
+pub fn Span.networks(self) -> List<Span> {
+  var found = List<Span>(), first = @first
+  loop {
+    address = to_addr(@family, first)
+    var widest = Span { family: @family, first, last: first }
+    for prefix_length in reverse 0..@family.bits {
+      wider = Span.around(address, prefix_length)
+      if wider.first != first or wider.last > @last { break }
+      widest = wider
+    }
+
+    found.push(widest)
+    if widest.last == @last { return found }
+    first = widest.last + 1
+  }
+}

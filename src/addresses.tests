@@ -32,3 +32,24 @@ test "a span is mapped only if all of it is" {
   expect not network("192.0.2.1", 32).is_mapped()
   expect not network(each("::192.0.2.1", "::fffe:ffff:ffff", "::1:0:0:0"), 128).is_mapped()
 }
+
+test "a span is cut into the fewest networks" {
+  expect Span { family: :v4, first: 1, last: 12 }.networks().map(part => part.describe())
+    == ["0.0.0.1", "0.0.0.2/31", "0.0.0.4/30", "0.0.0.8/30", "0.0.0.12"]
+
+  whole = each(Family.all).everything()
+  expect whole.networks() == [whole]
+  expect Span { ..whole, first: whole.first + 1, last: whole.last - 1 }.networks().size
+    == 2 * (whole.family.bits - 1)
+}
+
+test "a span's networks tile it, and no two of them make one" (ends: [i128; 2]) {
+  span = Span { family: :v6, first: min(ends[0], ends[1]), last: max(ends[0], ends[1]) }
+  parts = span.networks()
+  expect parts[0].first == span.first and parts[parts.size - 1].last == span.last
+  expect parts.all(part => not part.describe().contains(" - "))
+  for index in 1..parts.size {
+    expect parts[index].first == parts[index - 1].last + 1
+    expect Span { ..parts[index - 1], last: parts[index].last }.describe().contains(" - ")
+  }
+}
