@@ -32,6 +32,7 @@ pub data Warning { term: Text, message: Text }
 
 pub data Policy {
   domain: Text,
+  record: Text = "",  // as it's published
   steps: List<Step> = [],
   unread: List<spf.Term> = [],
   first_invalid: Text? = none,  // of all its terms, in the order that they're written
@@ -175,14 +176,14 @@ fn modifier_warnings(record: spf.Record) -> List<Warning> {
     .map(term => Warning { term: term.text, message })
 }
 
-// `records[n]` is the text of `found[n]`, whose steps are filled in when its turn comes.
-type Search { found: List<Policy> = [], records: List<Text> = [], numbers: Map<Text, Size> = Map() }
+// A policy's steps are filled in when its turn comes.
+type Search { found: List<Policy> = [], numbers: Map<Text, Size> = Map() }
 
 fn Search.number_of(edit self, zone: Zone, domain: Str, reached_by: Position?) -> Size {
   if @numbers.get(domain) is some(number) { return number }
-  @records.push(find_record(zone, domain))
+  record = find_record(zone, domain)
   @numbers[domain] = @found.size
-  @found.push(Policy { domain, reached_by })
+  @found.push(Policy { domain, record, reached_by })
   @found.size - 1
 }
 
@@ -224,7 +225,7 @@ fn Search.fill_in(edit self, zone: Zone, number: Size) {
   proved require number < @found.size and is_linked(@found) and is_unfilled_from(@found, number)
   claim is_linked(@found) and is_unfilled_from(@found, number + 1)
 
-  record = spf.parse(@records[number])
+  record = spf.parse(@found[number].record)
   for index, term in record.terms {
     invariant is_linked(@found) and is_unfilled_from(@found, number + 1)
     invariant number < @found.size and @found[number].steps.size == index

@@ -24,8 +24,8 @@ pub type Meaning =
   | unsupported(feature: Text)
   | invalid(reason: Text)
 
-// `text` is the term as it was written.
-pub data Term { text: Text, qualifier: Qualifier, meaning: Meaning }
+// `text` is the term as it was written, and `written_at` is its place in that order.
+pub data Term { text: Text, qualifier: Qualifier, meaning: Meaning, written_at: Size = 0 }
 
 // `terms` is in the order that a receiver reads them. It never reads those in `unread`.
 // `first_invalid` goes by the order in which they're written.
@@ -134,10 +134,16 @@ fn parse_meaning(text: Str, has_sign: Bool) -> Meaning {
   }
 }
 
+// Splits a term into its qualifier as it's written, which may be empty, and the rest.
+pub fn cut_sign(text: Str) -> (Str, Str) {
+  size = if Qualifier.all.any(qualifier => text.starts_with(qualifier.sign)) { 1 } else { 0 }
+  (text[..size], text[size..])
+}
+
 fn parse_term(text: Str) -> Term {
-  qualifier = Qualifier.all.first_where(each_one => text.starts_with(each_one.sign))
-  has_sign = qualifier is not none
-  meaning = parse_meaning(if has_sign { text[1..] } else { text }, has_sign) catch problem {
+  (sign, rest) = cut_sign(text)
+  qualifier = Qualifier.all.first_where(each_one => each_one.sign == sign)
+  meaning = parse_meaning(rest, has_sign: qualifier is not none) catch problem {
     match problem {
       :unsupported(feature) => Meaning.unsupported(feature)
       :invalid(reason) => Meaning.invalid(reason)
@@ -155,7 +161,7 @@ pub fn parse(text: Str) -> Record {
   var first_invalid: Text? = none
   for word in text["v=spf1".size..].split(' ') {
     if word.is_empty() { continue }
-    var term = parse_term(word)
+    var term = Term { ..parse_term(word), written_at: terms.size + redirects.size }
     modifier = if word.cut('=') is (name, some(_)) { name.lower_ascii() } else { "" }
     is_repeat = modifier[..] is "redirect" | "exp" and modifiers.has(modifier)
     if is_repeat {
