@@ -154,6 +154,9 @@ pub fn parse(text: Str) -> Zone {
   zone
 }
 
+// A name that has children exists too, but one that a wildcard only covers doesn't.
+pub fn Zone.has_name(self, name: Str) -> Bool { @by_name.has(name) }
+
 // Returns a name's own records, or else those of the wildcard that covers it (RFC 4592).
 fn Zone.records_at(self, name: Str) -> read Records? {
   if @by_name.has(name) { return @by_name.get(name) }

@@ -153,6 +153,15 @@ fn parse_term(text: Str) -> Term {
   Term { text, qualifier: qualifier else :pass, meaning }
 }
 
+// Says whether a term has a macro for the domain whose record it's in. `%%` is only a percent sign.
+pub fn has_domain_macro(text: Str) -> Bool { text.replace("%%", " ").lower_ascii().contains(`%{d`) }
+
+// Writes the domain into an `a` or `mx` that has none.
+pub fn with_domain(text: Str, domain: Str) -> Text {
+  name_end = text.find_or_end('/')
+  "{text[..name_end]}:{domain}{text[name_end..]}"
+}
+
 // A redirect is read last wherever it's written, and nothing is read after `all`.
 pub fn parse(text: Str) -> Record {
   require is_record(text)

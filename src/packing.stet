@@ -1,0 +1,76 @@
+// Packs terms into as many records as they need, each of which redirects to the next.
+import ./dns { Zone }
+import ./spf
+
+const max_record_size = 450
+
+// What becomes of a term in a record other than that of its `home`.
+pub type Mobility = free | needs_name(home: Text) | stuck(home: Text)
+
+pub data Term { text: Text, mobility: Mobility = :free }
+pub data Record { name: Text, text: Text }
+
+// `stranded` is the first term that's stuck at home and yet isn't there.
+pub data Packed { records: List<Record> = [], stranded: Text? = none }
+
+// No record can hold this term along with what has to follow it.
+pub data TooLong { term: Text }
+
+pub fn Term.of(text: Str, meaning: spf.Meaning, home: Str) -> Term {
+  mobility: Mobility = match meaning {
+    :a(hosts) | :mx(hosts) if hosts.domain is none => :needs_name(home)
+    :unsupported(feature) if feature == "ptr" or spf.has_domain_macro(text) => :stuck(home)
+    else => :free
+  }
+
+  Term { text, mobility }
+}
+
+fn Term.text_at(self, name: Str) -> Text {
+  if @mobility is :needs_name(home) and home != name { spf.with_domain(@text, home) } else { @text }
+}
+
+fn Term.is_stranded_at(self, name: Str) -> Bool { @mobility is :stuck(home) and home != name }
+
+// Returns a record's text with as many of the terms as fit in `room` bytes, and how many that is.
+fn fill(name: Str, terms: [Term], room: Int) -> (Text, Size) {
+  var text = "v=spf1"
+  for count, term in terms {
+    written = term.text_at(name)
+    if text.size + 1 + written.size > room { return (text, count) }
+    text.add(" {written}")
+  }
+
+  (text, terms.size)
+}
+
+fn Packed.add(edit self, name: Str, text: Str, terms: [Term]) {
+  @records.push(Record { name, text })
+  if @stranded is none {
+    @stranded = terms.first_where(term => term.is_stranded_at(name))?.text
+  }
+}
+
+// The first record is the domain's, and the others get names that the zone doesn't have.
+pub fn pack(zone: Zone, domain: Str, terms: [Term]) -> Packed {
+  var packed = Packed {}, name: Text = domain, rest = terms, number = 0
+  loop {
+    (whole, whole_count) = fill(name, rest, max_record_size)
+    if whole_count == rest.size {
+      packed.add(name, whole, rest)
+      return packed
+    }
+
+    number += 1
+    while zone.has_name("_flat{number}.{domain}") { number += 1 }
+    next_name = "_flat{number}.{domain}"
+    link = " redirect={next_name}"
+    (text, count) = fill(name, rest, max_record_size - link.size)
+
+    // A later record would have no more room.
+    if count == 0 { fail TooLong { term: rest[0].text } }
+    packed.add(name, text + link, rest[..count])
+    name = next_name
+    rest = rest[count..]
+  }
+}
