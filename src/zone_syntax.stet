@@ -1,5 +1,5 @@
 // Splits a DNS zone file (RFC 1035, section 5) into entries of words. It knows about comments,
-// quotes, escapes and parentheses, but not what the words mean.
+// quotes, escapes and parentheses, but not what the words mean. It also writes a TXT record.
 import scan
 
 pub data BadLine { line: Int, message: Text }
@@ -12,6 +12,7 @@ const blanks = ascii_set(" \t\r")
 const word_ends = ascii_set(" \t\r;()\"\\")
 const quote_ends = ascii_set("\"\\")
 const digits = ascii_set("0123456789")
+const max_string_size = 255
 
 // Reads what follows a backslash: three decimal digits, or a character that stands for itself.
 fn read_escape(edit input: scan.Scanner, edit bytes: List<u8>, line: Int) {
@@ -77,4 +78,20 @@ pub fn entries(text: Str) -> List<Entry> {
 
   found.retain(entry => not entry.words.is_empty())
   found
+}
+
+fn escape(bytes: [u8], special: AsciiSet) -> Text {
+  var text = ""
+  for byte in bytes {
+    if special.has(byte) { text.push('\\') }
+    text.push(byte)
+  }
+
+  text
+}
+
+// The name and the text must be printable ASCII. A string's size is counted before it's escaped.
+pub fn txt_line(name: Str, text: Str) -> Text {
+  strings = text.bytes.chunks(max_string_size).map(part => "\"{escape(part, quote_ends)}\"")
+  "{escape(name, word_ends)}. TXT {strings.join(" ")}"
 }

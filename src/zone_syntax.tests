@@ -24,3 +24,21 @@ test "a mistake is reported with its line" {
   mistake = each(`"a`, `a\`, `\25`, `\256`, "a )", "( (", "a (\nb")
   expect entries("fine\n{mistake}") fails BadLine { line: 2, .. }
 }
+
+test "a TXT record's text is cut after every 255 bytes" {
+  full = "x".repeat(255)
+  expect txt_line("d.test", full) == "d.test. TXT \"{full}\""
+  expect txt_line("d.test", "{full} y") == "d.test. TXT \"{full}\" \" y\""
+  expect txt_line("d.test", full[1..] + `"\`) == `d.test. TXT "` + full[1..] + `\"" "\\"`
+}
+
+type Printable = u8 where ' ' <= it <= '~'
+
+test "a TXT record that's written reads back the same" (drawn: List<Printable>) {
+  word = drawn.map(byte => "{Char(byte)}").join("") + `;("\1)`
+  text = word.repeat(each(1, 50))
+  [entry] = entries(txt_line(word, text)) else panic("one line is one entry")
+  expect entry.words[0].text == "{word}."
+  expect entry.words[2..].map(string => string.text).join("") == text
+  expect entry.words[2..].all(string => string.is_quoted and string.text.size <= 255)
+}
