@@ -1,12 +1,14 @@
 // spf-budget DOMAIN FILE [--full] [--ip ADDRESS]
+// spf-budget DOMAIN FILE --flatten [--keep TERM]...
 //
-// Reads the saved DNS records, and prints the report on the domain's SPF policy.
+// Reads the saved DNS records, and prints the report on the domain's SPF policy, or new records.
 import addr
 import cli
 import io
 import printf
 import system
 import ./dns
+import ./flatten
 import ./policies
 import ./report
 import ./spf
@@ -16,11 +18,17 @@ import ./spf
 data Options {
   domain: Domain,
   file: cli.FileOrDash,  // DNS records, as in a zone file or dig's output, or - for standard input
-  full: Bool,            // list every range and every loop, however many there are
-  ip: addr.Addr?,        // report on this sending address alone
+  full: Bool,  // list every range and every loop, however many there are
+  ip: addr.Addr?,  // report on this sending address alone
+  flatten: Bool,  // print records that fit the budget, to publish in place of the domain's
+  keep: List<cli.AnyText>,  // with --flatten, don't replace this term
 }
+  where not flatten or (ip is none and not full), "--flatten can't be used with --ip or --full",
+    flatten or keep.is_empty(), "--keep needs --flatten"
 
-Options is cli.Cli { domain as "DOMAIN", file as "FILE", ip as "--ip ADDRESS" }
+Options is cli.Cli {
+  domain as "DOMAIN", file as "FILE", ip as "--ip ADDRESS", keep as "--keep TERM"
+}
 
 type Domain = Text where spf.is_domain(it), "must be a domain name, such as example.com"
 
@@ -49,6 +57,11 @@ fn main() -> u8 {
 
   made = match options.ip {
     some(sender) => report.on_address(gathered, sender)
+    none if options.flatten => {
+      flatten.flatten(zone, gathered, options.keep.map(term => term.text())) catch unknown {
+        return report_error("--keep {unknown.wanted} names none of the policy's terms")
+      }
+    }
     none => report.on_policy(gathered, options.full)
   }
 

@@ -22,6 +22,10 @@ pub fn Problem.chain(self, gathered: [Policy]) -> Text {
   "{chains.describe(gathered, @lead)} -> {@term}"
 }
 
+pub fn has_fault(found: [Problem]) -> Bool {
+  found.any(problem => problem.kind is :in_loop | :broken | :invalid)
+}
+
 fn problem_at(gathered: [Policy], policy: Size, term: Str, kind: Kind, message: Str) -> Problem {
   Problem { kind, lead: chains.to_policy(gathered, policy), term, message }
 }

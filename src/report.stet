@@ -124,7 +124,7 @@ fn add_senders(edit lines: List<Text>, gathered: [Policy], groups: [Group], is_f
 }
 
 fn status_of(found: [Problem], groups: [Group]) -> Status {
-  if found.any(problem => problem.kind is :in_loop | :broken | :invalid) { return :faulty }
+  if problems.has_fault(found) { return :faulty }
   if groups.any(group => group.fate.verdict.outcome is :out_of_lookups) { return :faulty }
   if groups.any(group => group.fate.verdict.outcome is :undecided) { :undecided } else { :sound }
 }

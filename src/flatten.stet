@@ -1,0 +1,125 @@
+// Finds records to publish in place of a domain's own, by replacing terms with their networks until
+// the policy fits the budget.
+import ./addresses { Span }
+import ./dns { Zone }
+import ./expansion
+import ./inlining { Inlined }
+import ./loops
+import ./matches { max_lookups }
+import ./packing { Packed }
+import ./policies { Policy, lookup_budget }
+import ./problems
+import ./report { Report }
+import ./spf
+import ./zone_syntax
+
+// A value of --keep that names no term.
+pub data UnknownTerm { wanted: Text }
+
+data Refusal { reason: Text }
+
+// `at` is the term's index among the inlined terms.
+data Replacement { at: Size, lookups: Int, networks: List<Span> }
+
+// `lookups` is what the new records take in all.
+data Plan { replacements: List<Replacement>, packed: Packed, lookups: Int }
+
+// Returns all that may be replaced, in the order that it would be. The sort is stable.
+fn candidates(gathered: [Policy], terms: [inlining.Term]) -> List<Replacement> {
+  var found = List<Replacement>()
+  for at, term in terms {
+    if term.is_kept or term.step.action is not :hosts(_) | :include(_) { continue }
+    if matches.leads_to_unsupported(gathered, term.step) { continue }
+    found.push(Replacement {
+      at,
+      lookups: matches.lookups(gathered, term.step),
+      networks: matches.networks(gathered, term.step),
+    })
+  }
+
+  found.sort_by(replacement => (-replacement.lookups, replacement.networks.size))
+  found
+}
+
+fn new_terms(terms: [inlining.Term], replacements: [Replacement]) -> List<packing.Term> {
+  var written = List<packing.Term>()
+  for at, term in terms {
+    if replacements.first_where(replacement => replacement.at == at) is some(replacement) {
+      sign = spf.cut_sign(term.step.text).0
+      for network in replacement.networks {
+        mechanism = if network.family is :v4 { "ip4" } else { "ip6" }
+        written.push(packing.Term { text: "{sign}{mechanism}:{network.describe()}" })
+      }
+    } else {
+      written.push(packing.Term.of(term.step.text, term.meaning, term.domain))
+    }
+  }
+
+  written
+}
+
+// Makes the first `count` replacements, for the least count that fits. One more may add redirects
+// that cost more than it saves, so each count is tried in turn.
+fn plan(zone: Zone, gathered: [Policy], terms: [inlining.Term]) -> Plan {
+  ranked = candidates(gathered, terms)
+  unreplaced = terms.sum(term => matches.lookups(gathered, term.step))
+  var reason = ""
+  for count in 0..=ranked.size {
+    replacements = ranked[..count]
+    left = unreplaced - replacements.sum(replacement => replacement.lookups)
+    if left > lookup_budget and count < ranked.size { continue }
+    packed = packing.pack(zone, gathered[0].domain, new_terms(terms, replacements)) catch long {
+      reason = "{long.term} is too long for a record"
+      continue
+    }
+
+    lookups = left + packed.records.size - 1
+    if lookups <= lookup_budget { return Plan { replacements, packed, lookups } }
+    reason = "it would still take {lookups_text(lookups)}"
+  }
+
+  fail Refusal { reason }
+}
+
+fn lookups_text(count: Int) -> Text { count.with_noun("lookup", "lookups") }
+
+fn Plan.lines(self, inlined: Inlined, lookups_before: Int) -> List<Text> {
+  ["; {lookups_text(lookups_before)} before, {@lookups} after"]
+    + inlined.redirects.map(redirect => "; replaced {redirect} by its terms")
+    + @replacements.map(made => {
+      networks = made.networks.size.with_noun("network", "networks")
+      "; replaced {inlined.terms[made.at].step.text} ({lookups_text(made.lookups)}) by {networks}"
+    })
+    + inlined.left_out.map(term => "; left out {term}")
+    + @packed.records.map(record => zone_syntax.txt_line(record.name, record.text))
+}
+
+fn new_zone_file(zone: Zone, gathered: [Policy], keep: [Text]) -> List<Text> {
+  if problems.has_fault(problems.find(gathered, loops.find(gathered, 1))) {
+    fail Refusal { reason: "it has a loop, a broken include or an invalid term" }
+  }
+
+  inlined = inlining.inline_redirects(gathered, keep)
+  for wanted in keep {
+    is_named = inlined.terms.any(term => inlining.names(wanted, term.step.text))
+    if not is_named { fail UnknownTerm { wanted } }
+  }
+
+  too_many = Refusal { reason: "it takes more than {max_lookups} lookups" }
+  before = expansion.expand(gathered).lookups else fail too_many
+  if before > max_lookups { fail too_many }
+  if before <= lookup_budget { return ["; nothing to do: {lookups_text(before)}"] }
+
+  planned = plan(zone, gathered, inlined.terms)
+  if planned.packed.stranded is some(term) { fail Refusal { reason: "{term} would have to move" } }
+  planned.lines(inlined, before)
+}
+
+// `gathered` is the domain's policies in the zone, and `keep` has the terms not to replace.
+pub fn flatten(zone: Zone, gathered: [Policy], keep: [Text]) -> Report {
+  lines = new_zone_file(zone, gathered, keep) catch Refusal { reason } {
+    return Report { lines: ["Can't flatten {gathered[0].domain}: {reason}."], status: :faulty }
+  }
+
+  Report { lines, status: :sound }
+}

@@ -1,0 +1,231 @@
+// Examples of --flatten, as the real main prints them.
+import server/scenarios { CommandResult, run_command }
+import ./fixtures
+import ./main
+
+// The zone also has h1.test to h6.test, at 198.51.100.1 to 198.51.100.6.
+fn expect_run(arguments: Str, lines: [Text], expected: CommandResult) {
+  hosts = List.filled_by(6, index => "h{index + 1}.test A 198.51.100.{index + 1}")
+  input = fixtures.zone_file((lines + hosts).map(line => line[..]))
+  scenarios.run(main.main, autostart: false, () => {
+    expect run_command(arguments, input: input) == expected
+  })
+}
+
+fn expect_printed(options: Str, lines: [Text], printed: [Text]) {
+  stdout = printed.join("\n") + "\n"
+  expect_run("d.test - --flatten {options}".trim(), lines, CommandResult { stdout })
+}
+
+fn expect_refusal(options: Str, lines: [Text], reason: Str) {
+  stdout = "Can't flatten d.test: {reason}.\n"
+  expect_run("d.test - --flatten {options}".trim(), lines, CommandResult { exit_code: 1, stdout })
+}
+
+// Returns an `a` term for each of these hosts.
+fn a_terms(hosts: [Int]) -> Text { hosts.map(host => "a:h{host}.test").join(" ") }
+
+// Returns terms for 10.FIRST.0.0/16 and every second such network after it.
+fn sixteens(first: Int, count: Int) -> Text {
+  List.filled_by(count, index => "ip4:10.{first + 2 * index}.0.0/16").join(" ")
+}
+
+test "the costliest term becomes the networks that it matches" with scenarios {
+  lines: List<Text> = [
+    "d.test mx include:a.test ~include:b.test ip4:203.0.113.10 -all",
+    "d.test MX 10 h1.test",
+    "a.test {a_terms([1, 2, 3])} -all",
+    "b.test ip6:2001:DB8:0:0::/64 -ip4:192.0.2.64/26 ip4:192.0.2.0/24 {a_terms([4, 5, 6])} include:c.test ~all",
+    "c.test ?a:h3.test ip4:198.51.100.2/31 ip6:2001:db8:0:1::/64 -all",
+  ]
+  expect_printed("", lines, [
+    "; 11 lookups before, 5 after",
+    "; replaced ~include:b.test (6 lookups) by 6 networks",
+    `d.test. TXT "v=spf1 mx include:a.test ~ip4:192.0.2.0/26 ~ip4:192.0.2.128/25 ~ip4:198.51.100.2 ~ip4:198.51.100.4/31 ~ip4:198.51.100.6 ~ip6:2001:db8::/63 ip4:203.0.113.10 -all"`,
+  ])
+}
+
+test "kept terms stay, and ties go to the fewest networks and then the first" with scenarios {
+  lines: List<Text> = [
+    "d.test include:two.test a mx +include:Big.test a:gone.test a:h2.test include:big2.test -all",
+    "d.test A 192.0.2.1",
+    "d.test MX 10 h1.test",
+    "two.test ip4:192.0.2.16/28 ip4:192.0.2.64/28 -all",
+    "big.test {a_terms([3, 4, 5])} -all",
+    "big2.test {a_terms([6, 5, 4])} -all",
+  ]
+  expect_printed(
+    "--keep include:big.test --keep include:big2.test --keep {each("a", "-A")}",
+    lines,
+    [
+      "; 13 lookups before, 10 after",
+      "; replaced a:gone.test (1 lookup) by 0 networks",
+      "; replaced mx (1 lookup) by 1 network",
+      "; replaced a:h2.test (1 lookup) by 1 network",
+      `d.test. TXT "v=spf1 include:two.test a ip4:198.51.100.1 +include:Big.test ip4:198.51.100.2 include:big2.test -all"`,
+    ],
+  )
+}
+
+test "terms that don't fit go on in a record with a free name" with scenarios {
+  lines: List<Text> = [
+    "d.test a include:big.test mx/24 include:e.test -all",
+    "d.test A 192.0.2.1",
+    "d.test MX 10 h1.test",
+    "_flat1.d.test A 192.0.2.9",
+    "big.test {sixteens(100, 26)} {a_terms([1, 2, 3, 4, 5, 6, 1])} -all",
+    "e.test {a_terms([1, 2, 3, 4, 5, 6])} -all",
+  ]
+  expect_printed("", lines, [
+    "; 17 lookups before, 10 after",
+    "; replaced include:big.test (8 lookups) by 30 networks",
+    "d.test. TXT \"v=spf1 a {sixteens(100, 13)} ip4:10.126.0\" \".0/16 {sixteens(128, 9)} redirect=_flat2.d.test\"",
+    "_flat2.d.test. TXT \"v=spf1 {sixteens(146, 3)} ip4:198.51.100.1 ip4:198.51.100.2/31 ip4:198.51.100.4/31 ip4:198.51.100.6 mx:d.test/24 include:e.test -all\"",
+  ])
+}
+
+test "a redirect is replaced, but not an include that leads to an unsupported term" with scenarios {
+  lines: List<Text> = [
+    "d.test redirect=r.test exp=why.d.test a",
+    "d.test A 192.0.2.1",
+    "r.test MX 10 h6.test",
+    "r.test mx include:crm.test include:b.test -all ip4:203.0.113.1",
+    "crm.test {a_terms([1, 2, 3])} exists:%\{i}.crm.test -all",
+    "b.test {a_terms([4, 5, 4])} -all",
+  ]
+  expect_printed("", lines, [
+    "; 12 lookups before, 7 after",
+    "; replaced redirect=r.test by its terms",
+    "; replaced include:b.test (4 lookups) by 1 network",
+    "; left out exp=why.d.test",
+    "; left out ip4:203.0.113.1",
+    `d.test. TXT "v=spf1 a mx:r.test include:crm.test ip4:198.51.100.4/31 -all"`,
+  ])
+}
+
+// An include of it takes five lookups.
+const five: Text = "b.test {a_terms([1, 2, 3, 4])} -all"
+
+test "a policy that fits is left alone" with scenarios {
+  expect_printed(
+    "",
+    ["d.test include:b.test include:b.test -all", five],
+    ["; nothing to do: 10 lookups"],
+  )
+  expect_printed("", ["d.test redirect=r.test", "r.test -all"], ["; nothing to do: 1 lookup"])
+}
+
+test "a faulty policy is refused, even if it fits" with scenarios {
+  terms = each(
+    "include:b.test include:b.test include:gone.test -all",
+    "redirect=gone.test",
+    "redirect=d.test",
+    "-all oops",
+  )
+  expect_refusal(
+    each("", "--keep mx"),
+    ["d.test {terms}", five],
+    "it has a loop, a broken include or an invalid term",
+  )
+}
+
+test "a policy is refused if what's kept takes too many lookups" with scenarios {
+  lines: List<Text> = [
+    "d.test include:b.test a:h6.test -include:b.test -all",
+    "b.test {a_terms([1, 2, 3, 4, 5])} -all",
+  ]
+  expect_refusal("--keep include:b.test", lines, "it would still take 12 lookups")
+}
+
+test "a ptr can't move to another domain's record" with scenarios {
+  lines: List<Text> = [
+    "d.test redirect=r.test",
+    "r.test include:b.test include:b.test ptr -all",
+    five,
+  ]
+  expect_refusal("", lines, "ptr would have to move")
+  expect_refusal("--keep include:b.test", lines, "it would still take 11 lookups")
+}
+
+test "a redirect may be all that's replaced, or may be kept" with scenarios {
+  lines: List<Text> = [
+    "d.test redirect=r.test include:b.test",
+    "r.test include:b.test exp=x.test",
+    five,
+  ]
+  expect_printed("", lines, [
+    "; 11 lookups before, 10 after",
+    "; replaced redirect=r.test by its terms",
+    "; left out exp=x.test",
+    `d.test. TXT "v=spf1 include:b.test include:b.test"`,
+  ])
+  expect_printed("--keep REDIRECT=r.test", lines, [
+    "; 11 lookups before, 6 after",
+    "; replaced include:b.test (5 lookups) by 3 networks",
+    `d.test. TXT "v=spf1 ip4:198.51.100.1 ip4:198.51.100.2/31 ip4:198.51.100.4 redirect=r.test"`,
+  ])
+}
+
+test "a policy may take 100 lookups, but no more" with scenarios {
+  inner = "b.test {"a ".repeat(99)}ip4:192.0.2.1"
+  expect_printed(
+    "",
+    ["d.test +include:b.test", inner],
+    [
+      "; 100 lookups before, 0 after",
+      "; replaced +include:b.test (100 lookups) by 1 network",
+      `d.test. TXT "v=spf1 +ip4:192.0.2.1"`,
+    ],
+  )
+  expect_refusal("", ["d.test a include:b.test", inner], "it takes more than 100 lookups")
+}
+
+test "the new records' redirects count toward the lookups" with scenarios {
+  lines: List<Text> = ["d.test {"ptr ".repeat(10)}include:b.test", "b.test {sixteens(100, 50)}"]
+  expect_refusal("", lines, "it would still take 12 lookups")
+}
+
+test "a term that's too long for a record is replaced, or else refused" with scenarios {
+  long = "a:{"x.".repeat(220)}test"
+  lines: List<Text> = ["d.test {long} include:b.test include:b.test", five]
+  expect_printed("--keep include:b.test", lines, [
+    "; 11 lookups before, 10 after",
+    "; replaced {long} (1 lookup) by 0 networks",
+    `d.test. TXT "v=spf1 include:b.test include:b.test"`,
+  ])
+  expect_refusal("--keep {long}", lines, "{long} is too long for a record")
+}
+
+test "a record's name is in lower case, and a missing policy gets the usual message"
+    with scenarios {
+  expect_run("D.Test. - --flatten", ["d.test {"a ".repeat(11)}"], CommandResult {
+    stdout: """
+      ; 11 lookups before, 10 after
+      ; replaced a (1 lookup) by 0 networks
+      d.test. TXT "v=spf1 a a a a a a a a a a"
+
+      """,
+  })
+
+  expect_run("d.test - --flatten --keep a", [], CommandResult {
+    exit_code: 1,
+    stdout: "No SPF policy for d.test: d.test has no SPF record in the file.\n",
+  })
+}
+
+test "options that don't go together, or a --keep that names nothing, exit with 2" with scenarios {
+  (options, message): (Str, Str) = each(
+    ("--flatten --full", "--flatten can't be used with --ip or --full (see --help)"),
+    ("--flatten --ip 192.0.2.1", "--flatten can't be used with --ip or --full (see --help)"),
+    ("--keep a", "--keep needs --flatten (see --help)"),
+    ("--flatten --keep a --keep a:h1.test", "--keep a:h1.test names none of the policy's terms"),
+    ("--flatten --keep exp=x.test", "--keep exp=x.test names none of the policy's terms"),
+    ("--flatten --keep mx", "--keep mx names none of the policy's terms"),
+    ("--flatten --keep redirect=r.test --keep all", "--keep all names none of the policy's terms"),
+  )
+  expect_run(
+    "d.test - {options}",
+    ["d.test a exp=x.test redirect=r.test", "r.test include:b.test -all mx", five],
+    CommandResult { exit_code: 2, stderr: "spf-budget: {message}\n" },
+  )
+}
