@@ -154,6 +154,18 @@ pub fn parse(text: Str) -> Zone {
   zone
 }
 
+// Returns this zone with the other's TXT records in place of its own at the same names.
+pub fn Zone.with_texts_of(self, other: Zone) -> Zone {
+  var changed = copy self
+  for name, records in other.by_name {
+    if records.texts.is_empty() { continue }
+    changed.add_name(name)
+    changed.by_name[name].texts = records.texts
+  }
+
+  changed
+}
+
 // A name that has children exists too, but one that a wildcard only covers doesn't.
 pub fn Zone.has_name(self, name: Str) -> Bool { @by_name.has(name) }
 

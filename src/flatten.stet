@@ -9,6 +9,7 @@ import ./matches { max_lookups }
 import ./packing { Packed }
 import ./policies { Policy, lookup_budget }
 import ./problems
+import ./rehearsal
 import ./report { Report }
 import ./spf
 import ./zone_syntax
@@ -112,7 +113,14 @@ fn new_zone_file(zone: Zone, gathered: [Policy], keep: [Text]) -> List<Text> {
 
   planned = plan(zone, gathered, inlined.terms)
   if planned.packed.stranded is some(term) { fail Refusal { reason: "{term} would have to move" } }
-  planned.lines(inlined, before)
+
+  lines = planned.lines(inlined, before)
+  if rehearsal.published(zone, gathered[0].domain, lines) is some(after)
+      and rehearsal.keeps_results(gathered, after) {
+    return lines
+  }
+
+  fail Refusal { reason: "the new records wouldn't give the same results" }
 }
 
 // `gathered` is the domain's policies in the zone, and `keep` has the terms not to replace.

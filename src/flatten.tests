@@ -229,3 +229,55 @@ test "options that don't go together, or a --keep that names nothing, exit with 
     CommandResult { exit_code: 2, stderr: "spf-budget: {message}\n" },
   )
 }
+
+const changes_results = "the new records wouldn't give the same results"
+
+test "records that would hide a wildcard from the policy are refused" with scenarios {
+  // The domain's own name is new.
+  lines: List<Text> = ["*.test a include:b.test include:b.test", five]
+  expect_refusal("", lines + ["*.test A 192.0.2.1"], changes_results)
+  expect_printed("", lines, [
+    "; 11 lookups before, 6 after",
+    "; replaced include:b.test (5 lookups) by 3 networks",
+    `d.test. TXT "v=spf1 a ip4:198.51.100.1 ip4:198.51.100.2/31 ip4:198.51.100.4 include:b.test"`,
+  ])
+
+  // The second record's name is new.
+  terms = "{each("", "ptr ")}a:x._flat1.d.test include:b.test include:b.test {sixteens(100, 30)}"
+  expect_refusal("", ["d.test {terms}", "*.d.test A 192.0.2.1", five], changes_results)
+}
+
+test "a domain that a redirect can't name is refused if it needs one" with scenarios {
+  domain = each("a%b.test", "{"x.".repeat(123)}test")
+  expect_run(
+    "{domain} - --flatten",
+    ["{domain} include:b.test include:b.test mx {sixteens(100, 30)}", five],
+    CommandResult { exit_code: 1, stdout: "Can't flatten {domain}: {changes_results}.\n" },
+  )
+}
+
+test "a domain that's a CNAME gets a record of its own" with scenarios {
+  lines: List<Text> = [
+    "d.test CNAME e.test",
+    "e.test a -include:b.test include:b.test",
+    "e.test A 192.0.2.1",
+    five,
+  ]
+  expect_printed("", lines, [
+    "; 11 lookups before, 6 after",
+    "; replaced -include:b.test (5 lookups) by 3 networks",
+    `d.test. TXT "v=spf1 a -ip4:198.51.100.1 -ip4:198.51.100.2/31 -ip4:198.51.100.4 include:b.test"`,
+  ])
+}
+
+test "a quote or a backslash in a term is escaped" with scenarios {
+  expect_printed(
+    "",
+    [`d.test exists:\"\\.test include:b.test include:b.test`, five],
+    [
+      "; 11 lookups before, 6 after",
+      "; replaced include:b.test (5 lookups) by 3 networks",
+      `d.test. TXT "v=spf1 exists:\"\\.test ip4:198.51.100.1 ip4:198.51.100.2/31 ip4:198.51.100.4 include:b.test"`,
+    ],
+  )
+}
