@@ -27,7 +27,7 @@ pub type Ending = matched(Text) | no_match | out_of_lookups | in_loop | broken |
 pub data Check { ending: Ending, lookups: Int, chain: List<Term> = [] }
 
 // A real receiver doesn't look for loops. It goes round until its lookups run out.
-data Habits { budget: Int = 10, skips_unsupported: Bool = false, sees_loops: Bool = true }
+pub data Habits { budget: Int = 10, skips_unsupported: Bool = false, sees_loops: Bool = true }
 
 // A place where a strict receiver would stop. `chain` is the way that the address came there.
 pub data Objection { chain: List<Term>, place: Place, reason: Text }
@@ -105,7 +105,7 @@ fn check_host(
 }
 
 // No sender is checked under an IPv4-mapped address (RFC 7208, section 5).
-fn check(world: World, ip: Addr, habits: Habits) -> Check {
+pub fn check(world: World, ip: Addr, habits: Habits) -> Check {
   var onlooker = Onlooker {}
   check_host(world, habits, [worlds.root], ip.unmapped(), 0, edit onlooker)
 }

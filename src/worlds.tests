@@ -318,6 +318,37 @@ pub fn likely(seed: Int) -> World {
   drawn.world()
 }
 
+// These are for --flatten. They have more redirects, more terms that depend on whose record they're
+// in, and enough text to fill several records.
+pub fn crowded(seed: Int) -> World {
+  var rng = random.new(seed), drawn = Drawn { drafts: [Draft { choices: [], redirect: none }; 4] }
+  for own, edit draft in drawn.drafts {
+    for _ in 0..rng.between(1, 20) {
+      sign = Sign.all[rng.below(5)]
+      draft.choices.push(match rng.below(10) {
+        0 => :own_a(sign)
+        1 => :own_mx(sign)
+        2..=5 => :ip6(sign, rng.between(6, 11), Width.all[rng.below(2)])
+        else => likely_choice(edit rng, own)
+      })
+    }
+
+    if rng.chance(0.3) { draft.choices.push(:all(:tilde)) }
+    if rng.chance(0.2) { draft.choices.push(:modifier) }
+    if rng.chance(0.5) { draft.redirect = :to(likely_target(edit rng, own)) }
+  }
+
+  var world = drawn.world()
+  for domain in world.policies.keys() {
+    if not rng.chance(0.15) { continue }
+    edit terms = world.policies[domain]
+    text: Text = if rng.chance(0.5) { "ptr" } else { `exists:%{d}.e.test` }
+    terms.insert(rng.below(terms.size + 1), Term { text, meaning: :unsupported })
+  }
+
+  world
+}
+
 // How many of the likely worlds each test tries.
 pub const seed_count = 400
 

@@ -1,0 +1,251 @@
+// Compares --flatten with a plain version that's written from its ticket, on generated zones. The
+// plain receiver then checks that version's records against the old policy.
+import addr { Addr, Net }
+import random
+import ./dns
+import ./fixtures
+import ./flatten
+import ./model { Ending }
+import ./report
+import ./worlds { Drawn, Term, World, root }
+
+fn cost(world: World, terms: [Term]) -> Int {
+  terms.count(term => model.needs_lookup(term))
+    + terms
+      .filter_map(term => model.target_of(term))
+      .sum(target => { cost(world, model.reading_order(world.policies[target]).0) })
+}
+
+fn with_root(world: World, terms: [Term]) -> World {
+  var changed = copy world
+  changed.policies[root] = terms
+  changed
+}
+
+fn unlimited_result(world: World, ip: Addr) -> Ending {
+  model.check(world, ip, model.Habits { budget: 1000 }).ending
+}
+
+// Halves a network until all of it matches, or none. `edges` says which of those inside it do.
+fn cover(world: World, network: Net, edges: [(Addr, Bool)]) -> List<Net> {
+  inside = edges.filter(edge => network.contains_exact(edge.0))
+  is_match = inside.first()?.1 else (unlimited_result(world, network.first) is :matched(_))
+  if inside.all(edge => edge.1 == is_match) {
+    return if is_match { [network] } else { [] }
+  }
+
+  [network.first, network.last()].flat_map(end => {
+    cover(world, Net.new(end, network.prefix_length + 1) else panic("it has two addresses"), inside)
+  })
+}
+
+fn networks_of(world: World, term: Term) -> List<Term> {
+  alone = with_root(world, [term])
+  edges = alone.edges()
+    .filter(ip => ip == ip.unmapped())
+    .map(ip => (ip, unlimited_result(alone, ip) is :matched(_)))
+  sign = term.text[..term.text.size - unsigned(term).size]
+  [("ip4", "0.0.0.0/0"), ("ip6", "::/0")].flat_map(((name, whole)) => {
+    cover(alone, addr.parse_net(whole) else panic("a valid network"), edges).map(network => {
+      written = if network.first == network.last() { "{network.first}" } else { "{network}" }
+      Term { text: "{sign}{name}:{written}", meaning: :networks([network]), result: term.result }
+    })
+  })
+}
+
+fn unsigned(term: Term) -> Text { term.text.trim_chars(ascii_set("+-~?")).lower_ascii() }
+
+// A term, and the domain whose record it came from.
+data Placed { term: Term, home: Text }
+
+fn Placed.text_at(self, name: Str) -> Text {
+  needs_name = @home != name and unsigned(@term)[..] is "a" | "mx"
+  if needs_name { "{@term.text}:{@home}" } else { @term.text }
+}
+
+fn record_text(name: Str, terms: [Placed]) -> Text {
+  "v=spf1" + terms.map(placed => " {placed.text_at(name)}").join("")
+}
+
+fn records_of(terms: [Placed], number: Int) -> List<(Text, List<Placed>)> {
+  name = if number == 0 { "{root}" } else { "_flat{number}.{root}" }
+  var count = 0
+  while count < terms.size and record_text(name, terms[..count + 1]).size <= 450 { count += 1 }
+  if count == terms.size { return [(name, terms)] }
+
+  next = "_flat{number + 1}.{root}"
+  link = Placed { term: Term { text: "redirect={next}", meaning: :redirect(next) }, home: name }
+  while record_text(name, terms[..count] + [link]).size > 450 { count -= 1 }
+  [(name, terms[..count] + [link])] + records_of(terms[count..], number + 1)
+}
+
+fn total(world: World, terms: [Placed]) -> Int {
+  cost(world, terms.map(placed => placed.term)) + records_of(terms, 0).size - 1
+}
+
+data Draft { terms: List<Placed> = [], replaced: List<Text> = [], left_out: List<Text> = [] }
+
+fn Draft.take_terms(edit self, world: World, home: Str, keep: [Text]) {
+  written = world.policies[home]
+  all_at = written.find_where(term => term.meaning is :all)
+  for at, term in written {
+    is_unread = all_at is some(end) and (at > end or term.meaning is :redirect(_))
+    if is_unread or term.meaning is :modifier { @left_out.push("; left out {term.text}") }
+  }
+
+  for term in model.reading_order(written).0 {
+    if term.meaning is :redirect(target) and not keep.has(unsigned(term)) {
+      @replaced.push("; replaced {term.text} by its terms")
+      @take_terms(world, target, keep)
+    } else if term.meaning is not :modifier {
+      @terms.push(Placed { term, home })
+    }
+  }
+}
+
+fn may_replace(world: World, term: Term, keep: [Text]) -> Bool {
+  term.meaning is :hosts(_) | :include(_)
+    and not keep.has(unsigned(term))
+    and not model.reached(with_root(world, [term]))
+      .any(found => { found.is_read and found.term.meaning is :unsupported })
+}
+
+// Returns false if there's nothing left to replace.
+fn Draft.replace_one(edit self, world: World, keep: [Text]) -> Bool {
+  open =
+    Set.of(@terms.map(placed => placed.term)).keys().filter(term => may_replace(world, term, keep))
+  most = open.map(term => cost(world, [term])).max() else return false
+  (term, networks) = open
+      .filter(term => cost(world, [term]) == most)
+      .map(term => (term, networks_of(world, term)))
+      .min_by(tied => tied.1.size)
+    else panic("one is the costliest")
+  at = @terms.find_where(placed => placed.term == term) else panic("it's among the terms")
+  @terms =
+    @terms[..at] + networks.map(network => Placed { term: network, home: root }) + @terms[at + 1..]
+  @replaced.push(
+    "; replaced {term.text} ({most.with_noun("lookup")}) by {networks.size.with_noun("network")}"
+  )
+  true
+}
+
+fn zone_line(name: Str, text: Str) -> Text {
+  if text.size <= 255 { return "{name}. TXT \"{text}\"" }
+  "{name}. TXT \"{text[..255]}\" \"{text[255..]}\""
+}
+
+fn refusal(reason: Str) -> List<Text> { ["Can't flatten {root}: {reason}."] }
+
+fn is_faulty(world: World) -> Bool {
+  model.reached(world).any(found => {
+    found.is_loop() or found.is_broken(world) or found.term.meaning is :mistyped
+  })
+}
+
+// Returns the lines to print, and checks that any new records do no harm.
+fn plain_flatten(world: World, keep: [Text]) -> List<Text> {
+  if is_faulty(world) {
+    return refusal("it has a loop, a broken include or an invalid term")
+  }
+
+  before = cost(world, model.reading_order(world.policies[root]).0)
+  if before > 100 { return refusal("it takes more than 100 lookups") }
+  if before <= 10 { return ["; nothing to do: {before.with_noun("lookup")}"] }
+
+  var draft = Draft {}
+  draft.take_terms(world, root, keep)
+  while total(world, draft.terms) > 10 {
+    if not draft.replace_one(world, keep) {
+      return refusal("it would still take {total(world, draft.terms)} lookups")
+    }
+  }
+
+  records = records_of(draft.terms, 0)
+  var published = copy world
+  for (name, terms) in records {
+    for placed in terms {
+      is_stuck = placed.term.text == "ptr" or placed.term.text.contains(`%{d}`)
+      if is_stuck and placed.home != name {
+        return refusal("{placed.term.text} would have to move")
+      }
+    }
+
+    published.policies[name] = terms.map(placed => placed.term)
+  }
+
+  for ip in Set.of(world.edges() + published.edges()) {
+    expect model.real_check(published, ip).ending == unlimited_result(world, ip)
+  }
+
+  ["; {before} lookups before, {total(world, draft.terms)} after"]
+    + draft.replaced
+    + draft.left_out
+    + records.map(((name, terms)) => zone_line(name, record_text(name, terms)))
+}
+
+// Drops the terms that would have the policy refused.
+fn mended(world: World) -> World {
+  var changed = copy world
+  for domain, terms in world.policies {
+    changed.policies[domain] = terms.filter(term => {
+      target = model.target_of(term) else return term.meaning is not :mistyped
+      world.policies.has(target) and target > domain
+    })
+  }
+
+  changed
+}
+
+// Only about a quarter of these end in new records.
+const seed_count = 1000
+
+// Returns a sound world, and some of its terms to keep.
+fn crowded_case(seed: Int) -> (World, List<Text>) {
+  world = mended(worlds.crowded(seed))
+  var rng = random.new(seed + 1), keep = List<Text>()
+  var draft = Draft {}
+  for term in world.policies[root].filter(term => model.target_of(term) is not none) {
+    if rng.chance(0.2) and model.reading_order(world.policies[root]).0.has(term) {
+      keep.push(unsigned(term))
+    }
+  }
+
+  draft.take_terms(world, root, keep)
+  (world, keep + draft.terms.filter(_ => rng.chance(0.05)).map(placed => unsigned(placed.term)))
+}
+
+fn flattened(world: World, keep: [Text]) -> report.Report {
+  file = world.zone_file()
+  flatten.flatten(dns.parse(file), fixtures.policies_in(file, root), keep)
+}
+
+fn check_flatten(world: World, keep: [Text]) {
+  made = flattened(world, keep)
+  expect made.lines == plain_flatten(world, keep)
+  expect made.status.exit_code == if made.lines[0].starts_with("Can't") { 1 } else { 0 }
+}
+
+test "--flatten prints what a plain version does" (drawn: Drawn) {
+  check_flatten(drawn.world(), [])
+  check_flatten(mended(drawn.world()), [])
+}
+
+test "--flatten prints what a plain version does for a crowded world" {
+  (world, keep) = crowded_case(each(0..seed_count))
+  check_flatten(world, keep)
+}
+
+// Without this, a change to the generator could leave the comparison with nothing hard to compare.
+test "the crowded worlds often meet each of the rules of --flatten" {
+  set_time_limit(120s)
+  outputs = List.filled_by(seed_count, seed => {
+    (world, keep) = crowded_case(seed)
+    flattened(world, keep).lines.join("\n")
+  })
+
+  signs = [
+    "nothing to do", "more than 100", "would still take", "have to move", "by its terms",
+    "left out", "replaced include:", "redirect=_flat2", ":d0.test", "a:d1.test",
+  ]
+  expect signs.filter(sign => outputs.count(output => output.contains(sign)) < 10) == []
+}
