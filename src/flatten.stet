@@ -125,6 +125,12 @@ fn new_zone_file(zone: Zone, gathered: [Policy], keep: [Text]) -> List<Text> {
 
 // `gathered` is the domain's policies in the zone, and `keep` has the terms not to replace.
 pub fn flatten(zone: Zone, gathered: [Policy], keep: [Text]) -> Report {
+  // A refusal and "nothing to do" are one line each.
+  claim if succeeds and result.lines.size != 1 {
+    rehearsal.published(zone, gathered[0].domain, result.lines) is some(after)
+      and rehearsal.agree(gathered, after)
+  }
+
   lines = new_zone_file(zone, gathered, keep) catch Refusal { reason } {
     return Report { lines: ["Can't flatten {gathered[0].domain}: {reason}."], status: :faulty }
   }

@@ -34,6 +34,9 @@ fn Term.is_stranded_at(self, name: Str) -> Bool { @mobility is :stuck(home) and 
 
 // Returns a record's text with as many of the terms as fit in `room` bytes, and how many that is.
 fn fill(name: Str, terms: [Term], room: Int) -> (Text, Size) {
+  claim result.1 <= terms.size
+  claim if result.1 == 0 { result.0 == "v=spf1" } else { result.0.size <= room }
+
   var text = "v=spf1"
   for count, term in terms {
     written = term.text_at(name)
@@ -53,6 +56,10 @@ fn Packed.add(edit self, name: Str, text: Str, terms: [Term]) {
 
 // The first record is the domain's, and the others get names that the zone doesn't have.
 pub fn pack(zone: Zone, domain: Str, terms: [Term]) -> Packed {
+  claim if succeeds {
+    every record in result.records { record.text.size <= 450 }
+  }
+
   var packed = Packed {}, name: Text = domain, rest = terms, number = 0
   loop {
     (whole, whole_count) = fill(name, rest, max_record_size)
