@@ -3,11 +3,13 @@
 set -eu
 
 # Checks p0.test against the records on standard input, and looks for a line of the report.
+# Any further arguments are options.
 expect_report() {
-  code=0
-  "$PROGRAM" p0.test - > out || code=$?
-  [ "$code" = "$1" ] || { echo "expected exit code $1, but got $code"; exit 1; }
-  grep -qF -- "$2" out || { echo "expected '$2', but got: $(head -5 out)"; exit 1; }
+  expected_code=$1 line=$2 code=0
+  shift 2
+  "$PROGRAM" p0.test - "$@" > out || code=$?
+  [ "$code" = "$expected_code" ] || { echo "expected exit code $expected_code, but got $code"; exit 1; }
+  grep -qF -- "$line" out || { echo "expected '$line', but got: $(head -5 out)"; exit 1; }
 }
 
 # A ring of 100,000 includes is one loop, and doesn't overflow the stack.
@@ -56,3 +58,38 @@ awk 'BEGIN {
   for (i = 0; i < 500000; i++) printf "h%d.test. 300 IN A 192.0.2.%d\n", i, i % 256
   print "p0.test TXT \"v=spf1 a:h7.test -all\""
 }' | expect_report 0 'a:h7.test  = 192.0.2.7'
+
+# A chain of 100,000 redirects is sound, and far too costly to flatten.
+awk 'BEGIN {
+  for (i = 0; i < 100000; i++) printf "p%d.test TXT \"v=spf1 redirect=p%d.test\"\n", i, i + 1
+  print "p100000.test TXT \"v=spf1 -all\""
+}' | expect_report 1 'it takes more than 100 lookups' --flatten
+
+# So are 2^100 lookups, which are too many to count.
+awk 'BEGIN {
+  for (i = 0; i < 100; i++)
+    printf "p%d.test TXT \"v=spf1 include:p%d.test include:p%d.test\"\n", i, i + 1, i + 1
+  print "p100.test TXT \"v=spf1 -all\""
+}' | expect_report 1 'it takes more than 100 lookups' --flatten
+
+# Prints a policy of 100 includes, each of $1 addresses that are $2 apart.
+hundred_includes() {
+  awk -v count="$1" -v gap="$2" 'BEGIN {
+    printf "p0.test TXT \"v=spf1"
+    for (i = 100; i < 200; i++) printf " include:p%d.test", i
+    print " -all\""
+    for (i = 100; i < 200; i++) {
+      printf "p%d.test TXT \"v=spf1", i
+      for (j = 0; j < count; j++) printf " ip4:10.%d.0.%d", i, j * gap
+      print "\""
+    }
+  }'
+}
+
+# 25,600 addresses join into 100 networks, and the program finds nothing more to do with the result.
+hundred_includes 256 1 | expect_report 0 '; 100 lookups before, 10 after' --flatten
+{ cat out; hundred_includes 256 1 | sed 1d; } > published
+expect_report 0 '; nothing to do: 10 lookups' --flatten < published
+
+# 12,800 separate addresses need hundreds of records.
+hundred_includes 128 2 | expect_report 1 'it would still take' --flatten
