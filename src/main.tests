@@ -62,6 +62,20 @@ test "the example gives its saved report" with scenarios {
   })
 }
 
+test "the example flattens as README.md shows, once its broken include is gone" with scenarios {
+  zone = example_zone.utf8_lossy().replace(" include:old-host.example", "")
+  with_tool(() => {
+    expect run_command("example.com - --flatten", input: zone) == CommandResult {
+      stdout: """
+        ; 11 lookups before, 6 after
+        ; replaced include:crm.example (5 lookups) by 3 networks
+        example.com. TXT "v=spf1 mx include:office.example ip4:198.51.100.0/25 ip4:203.0.113.7 ip6:2001:db8:1::/48 include:news.example -all"
+
+        """,
+    }
+  })
+}
+
 test "--ip reports on one sender, and exits with 0 only if it passes" with scenarios {
   zone = example_zone.utf8_lossy()
   with_tool(() => {
