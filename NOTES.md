@@ -1,17 +1,14 @@
 # Notes
 
 ## Open questions
-The ticket for `--flatten` leaves these open. Each says what the program does for now.
-- What if its steps give records that break rule 10 or 11? Then it prints one of two refusals that
-  the ticket doesn't list, with exit code 1:
-  - `TERM is too long for a record`, if a term leaves no room for what has to follow it, even once
-    all that may be replaced has been. This comes in place of `it would still take N lookups`.
-  - `the new records wouldn't give the same results`, which comes last. A new name can hide a wildcard
-    that the policy relies on, as when the domain's own `mx` comes from one. Or the domain can't be
-    written in a record, since it has a `%` or is too long to have `_flat1.` before it.
-- Which comes first, a `--keep` that names nothing or a message in place of the records? The
-  `--keep` does, unless there's no policy, or a loop, a broken include or an invalid term.
-- May `ptr:NAME` move? It would mean the same, but the ticket says "the first `ptr`", so it's refused.
+The ticket for `--networks-first` leaves these open. Each says what the program does for now.
+- What if putting the networks first would change a result? The first match wins, so in
+  `-a:bad.test ip4:192.0.2.0/24` the network would pass the host that the `a` turns down. In
+  `exists:e.test ip4:192.0.2.1` it would decide an undecided address. Rule 10 outranks the ticket,
+  so such records get the refusal `the new records wouldn't give the same results`. The owner may
+  prefer that each network moves only as far as it safely can, which would leave some senders waiting.
+- Does a network "follow" a `redirect` that's written before it? No, the count of moved networks goes
+  by the order of reading, in which a `redirect` is last.
 
 ## Rules that must always hold
 1. An address that matches within ten lookups is never reported as failing because of something
@@ -32,6 +29,7 @@ The ticket for `--flatten` leaves these open. Each says what the program does fo
     within ten lookups, the result that the old policy would give it with no limit. An undecided
     address stays undecided.
 11. This program reads those records back unchanged, and none exceeds 450 bytes.
+12. The count of moved networks is true of the printed records.
 
 ## Other rules that a user would notice
 - A loop or a broken term is listed once, with the shortest chain to its policy. Loops that pass
@@ -91,6 +89,14 @@ The ticket for `--flatten` leaves these open. Each says what the program does fo
   kept `redirect` can be named.
 - `--flatten` replaces an include unless a term that's read in it, at any depth, is unsupported. A
   `redirect` with a macro stays, as the last term. `%{D}` and `%{d2}` are `d` macros, but `%%{d}` isn't.
+- A `ptr` may end up in another domain's record only if it has a name, which is anything after
+  `ptr:`, and no `d` macro.
+- A `--keep` that names nothing is reported before any other message of `--flatten`, unless there's
+  no policy, or a loop, a broken include or an invalid term.
+- `TERM is too long for a record` means that the term leaves no room for what has to follow it, even
+  once all that may be replaced has been. It comes in place of `it would still take N lookups`.
+- A network counts as moved only if it passes a term that's in the new records, so not for passing
+  one that was replaced. An `ip6` of only IPv4-mapped addresses moves and counts like any other.
 - A new `ip6` network may span the IPv4-mapped addresses, but none is printed for those alone.
 - The file has a `_flat` name if it has a record of any type there or below it. A wildcard doesn't count.
 - What's left out of a record is listed in the order that it's written. A domain that `--flatten`
