@@ -245,7 +245,7 @@ test "the crowded worlds often meet each of the rules of --flatten" {
 
   signs = [
     "nothing to do", "more than 100", "would still take", "have to move", "by its terms",
-    "left out", "replaced include:", "redirect=_flat2", ":d0.test", "a:d1.test",
+    "left out", "replaced include:", "redirect=_flat2", ":d0.test", "a:d1.test", "ptr:e.test",
   ]
   expect signs.filter(sign => outputs.count(output => output.contains(sign)) < 10) == []
 }

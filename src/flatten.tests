@@ -137,7 +137,7 @@ test "a policy is refused if what's kept takes too many lookups" with scenarios 
   expect_refusal("--keep include:b.test", lines, "it would still take 12 lookups")
 }
 
-test "a ptr can't move to another domain's record" with scenarios {
+test "a ptr without a name can't move to another domain's record" with scenarios {
   lines: List<Text> = [
     "d.test redirect=r.test",
     "r.test include:b.test include:b.test ptr -all",
@@ -145,6 +145,25 @@ test "a ptr can't move to another domain's record" with scenarios {
   ]
   expect_refusal("", lines, "ptr would have to move")
   expect_refusal("--keep include:b.test", lines, "it would still take 11 lookups")
+}
+
+// Includes of these take four and six lookups.
+const providers: List<Text> = [
+  "a.test {a_terms([1, 2, 3])} -all",
+  "b.test ip6:2001:db8:b::/48 ip4:192.0.2.128/25 {a_terms([4, 5, 4, 5, 4])} ~all",
+]
+
+test "a ptr with a name can move to another domain's record" with scenarios {
+  lines: List<Text> = [
+    "d.test redirect=r.test",
+    "r.test include:a.test include:b.test ptr:r.test -all",
+  ]
+  expect_printed("", lines + providers, [
+    "; 12 lookups before, 5 after",
+    "; replaced redirect=r.test by its terms",
+    "; replaced include:b.test (6 lookups) by 3 networks",
+    `d.test. TXT "v=spf1 include:a.test ip4:192.0.2.128/25 ip4:198.51.100.4/31 ip6:2001:db8:b::/48 ptr:r.test -all"`,
+  ])
 }
 
 test "a redirect may be all that's replaced, or may be kept" with scenarios {

@@ -19,7 +19,7 @@ pub data TooLong { term: Text }
 pub fn Term.of(text: Str, meaning: spf.Meaning, home: Str) -> Term {
   mobility: Mobility = match meaning {
     :a(hosts) | :mx(hosts) if hosts.domain is none => :needs_name(home)
-    :unsupported(feature) if feature == "ptr" or spf.has_domain_macro(text) => :stuck(home)
+    :unsupported(_) if spf.is_nameless_ptr(text) or spf.has_domain_macro(text) => :stuck(home)
     else => :free
   }
 

@@ -53,12 +53,28 @@ test "the domain that a term gets counts toward the size" {
   expect texts(terms_of("r.test", "{filler(420)} {filler(20)} a")).size == 2
 }
 
-test "the first ptr or d macro that leaves home is stranded" {
-  stuck = each("ptr", "-PTR:b.test", `a:%{d}`, `exists:%{i}.%{D2}`, `include:%%%{dr}.test`)
+test "the first nameless ptr or d macro that leaves home is stranded" {
+  stuck = each(
+    "ptr",
+    "-PTR",
+    "ptr:",
+    "ptr/24",
+    `ptr:%{d}.b.test`,
+    `a:%{d}`,
+    `exists:%{i}.%{D2}`,
+    `include:%%%{dr}.test`,
+  )
   expect packed(terms_of("d.test", stuck)).stranded is none
   expect packed(terms_of("r.test", "{stuck} ?ptr")).stranded == stuck
   expect packed(terms_of("d.test", "+ptr {filler(415)} {stuck} {filler(400)} ?ptr")).stranded
     == stuck
+}
+
+test "a ptr that has a name may move" {
+  named = each("ptr:r.test", "-PTR:b.test", `ptr:%{o}`, `ptr:%%{d}.test`)
+  expect packed(terms_of("r.test", named))
+    == Packed { records: [Record { name: "d.test", text: "v=spf1 {named}" }] }
+  expect packed(terms_of("d.test", "{filler(415)} {named} {filler(99)}")).stranded is none
 }
 
 test "other unsupported terms may move" {

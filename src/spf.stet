@@ -156,6 +156,12 @@ fn parse_term(text: Str) -> Term {
 // Says whether a term has a macro for the domain whose record it's in. `%%` is only a percent sign.
 pub fn has_domain_macro(text: Str) -> Bool { text.replace("%%", " ").lower_ascii().contains(`%{d`) }
 
+// Says whether a term is a `ptr` that's about the domain whose record it's in.
+pub fn is_nameless_ptr(text: Str) -> Bool {
+  term = cut_sign(text).1.lower_ascii()
+  term[..] is "ptr" | "ptr:" or term.starts_with("ptr/")
+}
+
 // Writes the domain into an `a` or `mx` that has none.
 pub fn with_domain(text: Str, domain: Str) -> Text {
   name_end = text.find_or_end('/')

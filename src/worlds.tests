@@ -346,6 +346,12 @@ pub fn crowded(seed: Int) -> World {
     terms.insert(rng.below(terms.size + 1), Term { text, meaning: :unsupported })
   }
 
+  // This one means the same in any record.
+  for _, edit terms in world.policies {
+    if not rng.chance(0.1) { continue }
+    terms.insert(rng.below(terms.size + 1), Term { text: "ptr:e.test", meaning: :unsupported })
+  }
+
   world
 }
 
