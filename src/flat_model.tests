@@ -216,7 +216,7 @@ fn crowded_case(seed: Int) -> (World, List<Text>) {
 
 fn flattened(world: World, keep: [Text]) -> report.Report {
   file = world.zone_file()
-  flatten.flatten(dns.parse(file), fixtures.policies_in(file, root), keep)
+  flatten.flatten(dns.parse(file), fixtures.policies_in(file, root), keep, :as_read)
 }
 
 fn check_flatten(world: World, keep: [Text]) {

@@ -6,6 +6,7 @@ import ./expansion
 import ./inlining { Inlined }
 import ./loops
 import ./matches { max_lookups }
+import ./ordering { Order }
 import ./packing { Packed }
 import ./policies { Policy, lookup_budget }
 import ./problems
@@ -22,8 +23,8 @@ data Refusal { reason: Text }
 // `at` is the term's index among the inlined terms.
 data Replacement { at: Size, lookups: Int, networks: List<Span> }
 
-// `lookups` is what the new records take in all.
-data Plan { replacements: List<Replacement>, packed: Packed, lookups: Int }
+// `lookups` is what the new records take in all, and `moved` counts networks.
+data Plan { replacements: List<Replacement>, packed: Packed, lookups: Int, moved: Int }
 
 // Returns all that may be replaced, in the order that it would be. The sort is stable.
 fn candidates(gathered: [Policy], terms: [inlining.Term]) -> List<Replacement> {
@@ -49,7 +50,10 @@ fn new_terms(terms: [inlining.Term], replacements: [Replacement]) -> List<packin
       sign = spf.cut_sign(term.step.text).0
       for network in replacement.networks {
         mechanism = if network.family is :v4 { "ip4" } else { "ip6" }
-        written.push(packing.Term { text: "{sign}{mechanism}:{network.describe()}" })
+        written.push(packing.Term {
+          text: "{sign}{mechanism}:{network.describe()}",
+          is_network: true,
+        })
       }
     } else {
       written.push(packing.Term.of(term.step.text, term.meaning, term.domain))
@@ -61,7 +65,7 @@ fn new_terms(terms: [inlining.Term], replacements: [Replacement]) -> List<packin
 
 // Makes the first `count` replacements, for the least count that fits. One more may add redirects
 // that cost more than it saves, so each count is tried in turn.
-fn plan(zone: Zone, gathered: [Policy], terms: [inlining.Term]) -> Plan {
+fn plan(zone: Zone, gathered: [Policy], terms: [inlining.Term], order: Order) -> Plan {
   ranked = candidates(gathered, terms)
   unreplaced = terms.sum(term => matches.lookups(gathered, term.step))
   var reason = ""
@@ -69,13 +73,17 @@ fn plan(zone: Zone, gathered: [Policy], terms: [inlining.Term]) -> Plan {
     replacements = ranked[..count]
     left = unreplaced - replacements.sum(replacement => replacement.lookups)
     if left > lookup_budget and count < ranked.size { continue }
-    packed = packing.pack(zone, gathered[0].domain, new_terms(terms, replacements)) catch long {
+    arranged = ordering.arrange(new_terms(terms, replacements), order)
+    packed = packing.pack(zone, gathered[0].domain, arranged.terms) catch long {
       reason = "{long.term} is too long for a record"
       continue
     }
 
     lookups = left + packed.records.size - 1
-    if lookups <= lookup_budget { return Plan { replacements, packed, lookups } }
+    if lookups <= lookup_budget {
+      return Plan { replacements, packed, lookups, moved: arranged.moved }
+    }
+
     reason = "it would still take {lookups_text(lookups)}"
   }
 
@@ -83,19 +91,21 @@ fn plan(zone: Zone, gathered: [Policy], terms: [inlining.Term]) -> Plan {
 }
 
 fn lookups_text(count: Int) -> Text { count.with_noun("lookup", "lookups") }
+fn networks_text(count: Int) -> Text { count.with_noun("network", "networks") }
 
 fn Plan.lines(self, inlined: Inlined, lookups_before: Int) -> List<Text> {
   ["; {lookups_text(lookups_before)} before, {@lookups} after"]
     + inlined.redirects.map(redirect => "; replaced {redirect} by its terms")
     + @replacements.map(made => {
-      networks = made.networks.size.with_noun("network", "networks")
+      networks = networks_text(made.networks.size)
       "; replaced {inlined.terms[made.at].step.text} ({lookups_text(made.lookups)}) by {networks}"
     })
+    + (if @moved > 0 { ["; moved {networks_text(@moved)} forward"] } else { [] })
     + inlined.left_out.map(term => "; left out {term}")
     + @packed.records.map(record => zone_syntax.txt_line(record.name, record.text))
 }
 
-fn new_zone_file(zone: Zone, gathered: [Policy], keep: [Text]) -> List<Text> {
+fn new_zone_file(zone: Zone, gathered: [Policy], keep: [Text], order: Order) -> List<Text> {
   if problems.has_fault(problems.find(gathered, loops.find(gathered, 1))) {
     fail Refusal { reason: "it has a loop, a broken include or an invalid term" }
   }
@@ -111,7 +121,7 @@ fn new_zone_file(zone: Zone, gathered: [Policy], keep: [Text]) -> List<Text> {
   if before > max_lookups { fail too_many }
   if before <= lookup_budget { return ["; nothing to do: {lookups_text(before)}"] }
 
-  planned = plan(zone, gathered, inlined.terms)
+  planned = plan(zone, gathered, inlined.terms, order)
   if planned.packed.stranded is some(term) { fail Refusal { reason: "{term} would have to move" } }
 
   lines = planned.lines(inlined, before)
@@ -124,14 +134,14 @@ fn new_zone_file(zone: Zone, gathered: [Policy], keep: [Text]) -> List<Text> {
 }
 
 // `gathered` is the domain's policies in the zone, and `keep` has the terms not to replace.
-pub fn flatten(zone: Zone, gathered: [Policy], keep: [Text]) -> Report {
+pub fn flatten(zone: Zone, gathered: [Policy], keep: [Text], order: Order) -> Report {
   // A refusal and "nothing to do" are one line each.
   claim if succeeds and result.lines.size != 1 {
     rehearsal.published(zone, gathered[0].domain, result.lines) is some(after)
       and rehearsal.agree(gathered, after)
   }
 
-  lines = new_zone_file(zone, gathered, keep) catch Refusal { reason } {
+  lines = new_zone_file(zone, gathered, keep, order) catch Refusal { reason } {
     return Report { lines: ["Can't flatten {gathered[0].domain}: {reason}."], status: :faulty }
   }
 

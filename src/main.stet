@@ -1,5 +1,5 @@
 // spf-budget DOMAIN FILE [--full] [--ip ADDRESS]
-// spf-budget DOMAIN FILE --flatten [--keep TERM]...
+// spf-budget DOMAIN FILE --flatten [--keep TERM]... [--networks-first]
 //
 // Reads the saved DNS records, and prints the report on the domain's SPF policy, or new records.
 import addr
@@ -9,6 +9,7 @@ import printf
 import system
 import ./dns
 import ./flatten
+import ./ordering
 import ./policies
 import ./report
 import ./spf
@@ -22,9 +23,11 @@ data Options {
   ip: addr.Addr?,  // report on this sending address alone
   flatten: Bool,  // print records that fit the budget, to publish in place of the domain's
   keep: List<cli.AnyText>,  // with --flatten, don't replace this term
+  networks_first: Bool,  // with --flatten, put ip4 and ip6 ahead of the terms that cost a lookup
 }
   where not flatten or (ip is none and not full), "--flatten can't be used with --ip or --full",
-    flatten or keep.is_empty(), "--keep needs --flatten"
+    flatten or keep.is_empty(), "--keep needs --flatten",
+    flatten or not networks_first, "--networks-first needs --flatten"
 
 Options is cli.Cli {
   domain as "DOMAIN", file as "FILE", ip as "--ip ADDRESS", keep as "--keep TERM"
@@ -58,7 +61,8 @@ fn main() -> u8 {
   made = match options.ip {
     some(sender) => report.on_address(gathered, sender)
     none if options.flatten => {
-      flatten.flatten(zone, gathered, options.keep.map(term => term.text())) catch unknown {
+      order: ordering.Order = if options.networks_first { :networks_first } else { :as_read }
+      flatten.flatten(zone, gathered, options.keep.map(term => term.text()), order) catch unknown {
         return report_error("--keep {unknown.wanted} names none of the policy's terms")
       }
     }

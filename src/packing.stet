@@ -7,7 +7,9 @@ const max_record_size = 450
 // What becomes of a term in a record other than that of its `home`.
 pub type Mobility = free | needs_name(home: Text) | stuck(home: Text)
 
-pub data Term { text: Text, mobility: Mobility = :free }
+// A network is an `ip4` or an `ip6`.
+pub data Term { text: Text, mobility: Mobility = :free, is_network: Bool }
+
 pub data Record { name: Text, text: Text }
 
 // `stranded` is the first term that's stuck at home and yet isn't there.
@@ -23,7 +25,7 @@ pub fn Term.of(text: Str, meaning: spf.Meaning, home: Str) -> Term {
     else => :free
   }
 
-  Term { text, mobility }
+  Term { text, mobility, is_network: meaning is :network(_) }
 }
 
 fn Term.text_at(self, name: Str) -> Text {
