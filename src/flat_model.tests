@@ -6,6 +6,7 @@ import ./dns
 import ./fixtures
 import ./flatten
 import ./model { Ending }
+import ./ordering { Order }
 import ./report
 import ./worlds { Drawn, Term, World, root }
 
@@ -85,6 +86,26 @@ fn total(world: World, terms: [Placed]) -> Int {
 
 data Draft { terms: List<Placed> = [], replaced: List<Text> = [], left_out: List<Text> = [] }
 
+// Returns the terms' indexes, in the order that they're to be printed.
+fn Draft.places(self, order: Order) -> List<Int> {
+  List.filled_by(@terms.size, at => at).sorted_by(at => {
+    order is :networks_first and @terms[at].term.meaning is not :networks(_)
+  })
+}
+
+fn Draft.ordered(self, order: Order) -> List<Placed> { @places(order).map(at => @terms[at]) }
+
+fn Draft.moved_lines(self, order: Order) -> List<Text> {
+  places = @places(order)
+  var count = 0
+  for now, was in places {
+    has_overtaken = places[now + 1..].any(later => later < was)
+    if @terms[was].term.meaning is :networks(_) and has_overtaken { count += 1 }
+  }
+
+  if count == 0 { [] } else { ["; moved {count.with_noun("network")} forward"] }
+}
+
 fn Draft.take_terms(edit self, world: World, home: Str, keep: [Text]) {
   written = world.policies[home]
   all_at = written.find_where(term => term.meaning is :all)
@@ -142,8 +163,18 @@ fn is_faulty(world: World) -> Bool {
   })
 }
 
+// That goes for what lies past an unsupported term too.
+fn keeps_results(world: World, published: World) -> Bool {
+  Set.of(world.edges() + published.edges()).all(ip => {
+    [false, true].all(skips_unsupported => {
+      model.check(published, ip, model.Habits { skips_unsupported }).ending
+        == model.check(world, ip, model.Habits { budget: 1000, skips_unsupported }).ending
+    })
+  })
+}
+
 // Returns the lines to print, and checks that any new records do no harm.
-fn plain_flatten(world: World, keep: [Text]) -> List<Text> {
+fn plain_flatten(world: World, keep: [Text], order: Order) -> List<Text> {
   if is_faulty(world) {
     return refusal("it has a loop, a broken include or an invalid term")
   }
@@ -154,13 +185,13 @@ fn plain_flatten(world: World, keep: [Text]) -> List<Text> {
 
   var draft = Draft {}
   draft.take_terms(world, root, keep)
-  while total(world, draft.terms) > 10 {
+  while total(world, draft.ordered(order)) > 10 {
     if not draft.replace_one(world, keep) {
-      return refusal("it would still take {total(world, draft.terms)} lookups")
+      return refusal("it would still take {total(world, draft.ordered(order))} lookups")
     }
   }
 
-  records = records_of(draft.terms, 0)
+  records = records_of(draft.ordered(order), 0)
   var published = copy world
   for (name, terms) in records {
     for placed in terms {
@@ -173,12 +204,18 @@ fn plain_flatten(world: World, keep: [Text]) -> List<Text> {
     published.policies[name] = terms.map(placed => placed.term)
   }
 
+  moved = draft.moved_lines(order)
+  if not moved.is_empty() and not keeps_results(world, published) {
+    return refusal("the new records wouldn't give the same results")
+  }
+
   for ip in Set.of(world.edges() + published.edges()) {
     expect model.real_check(published, ip).ending == unlimited_result(world, ip)
   }
 
-  ["; {before} lookups before, {total(world, draft.terms)} after"]
+  ["; {before} lookups before, {total(world, draft.ordered(order))} after"]
     + draft.replaced
+    + moved
     + draft.left_out
     + records.map(((name, terms)) => zone_line(name, record_text(name, terms)))
 }
@@ -196,12 +233,28 @@ fn mended(world: World) -> World {
   changed
 }
 
+// Drops the unsupported terms and has all but `all` pass, so that the order can't change a result.
+fn agreeable(world: World) -> World {
+  var changed = copy world
+  for _, edit terms in changed.policies {
+    terms.retain(term => term.meaning is not :unsupported)
+    for edit term in terms {
+      if term.meaning is :all { continue }
+      term.text = term.text.trim_chars(ascii_set("-~?"))
+      term.result = "pass"
+    }
+  }
+
+  changed
+}
+
 // Only about a quarter of these end in new records.
 const seed_count = 1000
 
 // Returns a sound world, and some of its terms to keep.
-fn crowded_case(seed: Int) -> (World, List<Text>) {
-  world = mended(worlds.crowded(seed))
+fn crowded_case(seed: Int, is_agreeable: Bool = false) -> (World, List<Text>) {
+  sound = mended(worlds.crowded(seed))
+  world = if is_agreeable { agreeable(sound) } else { sound }
   var rng = random.new(seed + 1), keep = List<Text>()
   var draft = Draft {}
   for term in world.policies[root].filter(term => model.target_of(term) is not none) {
@@ -214,25 +267,27 @@ fn crowded_case(seed: Int) -> (World, List<Text>) {
   (world, keep + draft.terms.filter(_ => rng.chance(0.05)).map(placed => unsigned(placed.term)))
 }
 
-fn flattened(world: World, keep: [Text]) -> report.Report {
+fn flattened(world: World, keep: [Text], order: Order) -> report.Report {
   file = world.zone_file()
-  flatten.flatten(dns.parse(file), fixtures.policies_in(file, root), keep, :as_read)
+  flatten.flatten(dns.parse(file), fixtures.policies_in(file, root), keep, order)
 }
 
-fn check_flatten(world: World, keep: [Text]) {
-  made = flattened(world, keep)
-  expect made.lines == plain_flatten(world, keep)
+fn check_flatten(world: World, keep: [Text], order: Order) {
+  made = flattened(world, keep, order)
+  expect made.lines == plain_flatten(world, keep, order)
   expect made.status.exit_code == if made.lines[0].starts_with("Can't") { 1 } else { 0 }
 }
 
 test "--flatten prints what a plain version does" (drawn: Drawn) {
-  check_flatten(drawn.world(), [])
-  check_flatten(mended(drawn.world()), [])
+  for order in Order.all {
+    check_flatten(drawn.world(), [], order)
+    check_flatten(mended(drawn.world()), [], order)
+  }
 }
 
 test "--flatten prints what a plain version does for a crowded world" {
   (world, keep) = crowded_case(each(0..seed_count))
-  check_flatten(world, keep)
+  check_flatten(world, keep, :as_read)
 }
 
 // Without this, a change to the generator could leave the comparison with nothing hard to compare.
@@ -240,12 +295,36 @@ test "the crowded worlds often meet each of the rules of --flatten" {
   set_time_limit(120s)
   outputs = List.filled_by(seed_count, seed => {
     (world, keep) = crowded_case(seed)
-    flattened(world, keep).lines.join("\n")
+    flattened(world, keep, :as_read).lines.join("\n")
   })
 
   signs = [
     "nothing to do", "more than 100", "would still take", "have to move", "by its terms",
     "left out", "replaced include:", "redirect=_flat2", ":d0.test", "a:d1.test", "ptr:e.test",
+  ]
+  expect signs.filter(sign => outputs.count(output => output.contains(sign)) < 10) == []
+}
+
+test "--networks-first prints what a plain version does for a crowded world" {
+  (world, keep) = crowded_case(each(0..seed_count), is_agreeable: each(false, true))
+  check_flatten(world, keep, :networks_first)
+}
+
+test "the crowded worlds often meet each of the rules of --networks-first" {
+  set_time_limit(120s)
+  outputs = List.filled_by(2 * seed_count, index => {
+    (world, keep) = crowded_case(index / 2, is_agreeable: index % 2 == 1)
+    flattened(world, keep, :networks_first).lines.join("\n")
+  })
+
+  signs = [
+    "would still take",
+    "have to move",
+    "the same results",
+    "networks forward",
+    "forward\n; left out",
+    "networks\n; moved",
+    "redirect=_flat2",
   ]
   expect signs.filter(sign => outputs.count(output => output.contains(sign)) < 10) == []
 }
