@@ -93,3 +93,8 @@ expect_report 0 '; nothing to do: 10 lookups' --flatten < published
 
 # 12,800 separate addresses need hundreds of records.
 hundred_includes 128 2 | expect_report 1 'it would still take' --flatten
+hundred_includes 128 2 | expect_report 1 'it would still take' --flatten --networks-first
+
+# Six includes and four redirects are left, and all the networks pass the include that is kept.
+hundred_includes 256 1 |
+  expect_report 0 '; moved 94 networks forward' --flatten --networks-first --keep include:p100.test
