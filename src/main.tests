@@ -73,6 +73,16 @@ test "the example flattens as README.md shows, once its broken include is gone" 
 
         """,
     }
+
+    expect run_command("example.com - --flatten --networks-first", input: zone) == CommandResult {
+      stdout: """
+        ; 11 lookups before, 6 after
+        ; replaced include:crm.example (5 lookups) by 3 networks
+        ; moved 3 networks forward
+        example.com. TXT "v=spf1 ip4:198.51.100.0/25 ip4:203.0.113.7 ip6:2001:db8:1::/48 mx include:office.example include:news.example -all"
+
+        """,
+    }
   })
 }
 
