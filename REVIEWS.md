@@ -64,3 +64,62 @@ These follow a ticket, README.md or NOTES.md, but could hurt a user. Each was se
    the report has no warning of them.
 8. **An SPF record that's saved twice, cut into strings differently, counts once.** If both are really
    published, receivers see two records and give a permerror, while the report exits with 0.
+
+## 2027-01-06, at 4e06396
+A second review of the same code, looking where the first didn't. One new bug, on unusual input.
+
+### What was tried
+- 2,000 generated graphs of 7 to 14 policies, against a search of every path: each loop and broken
+  include, their chains, and the notice of more than 100 loops. All agreed.
+- 2,000 generated zones, five addresses each, against a separate strict receiver: the result, the
+  warning with its chain and reason, and that the whole report lists that term. All agreed.
+- 2,000 more with `--flatten`. The `left out` lines were right in the 439 that got records. These
+  answers, and the reports on the zones above, are the same as before the ticket (8c42156).
+- 2,000 damaged files, with no panic.
+- By hand: a zone in BIND's style, escaped and longest names, two zones in one file, repeated options,
+  closed input and output, flattening twice, and flattening a domain that another includes.
+- 200 levels of doubled includes, and a chain of 20,000 CNAMEs, each took under a second. 35,000
+  networks took 13 seconds, where README.md says about five, and 34 with `--flatten`.
+
+### Bug
+**A backslash in a name is ignored, so a missing policy can be reported as sound.** A zone gets such
+a name when someone types `@` into a DNS host's form that takes it literally.
+
+    $ORIGIN d.test.
+    \@ TXT "v=spf1 ip4:192.0.2.1 -all"
+
+- Right: `No SPF policy for d.test`, with exit code 1. A backslash takes away a character's special
+  meaning (RFC 1035, section 5.1), so this record is at `@.d.test`. The program gives that answer
+  when the same name is written in full, as `\@.d.test.`.
+- Seen: the report shows it as d.test's policy and exits with 0, and `--ip 192.0.2.1` says `pass`.
+  With a real `@ TXT "v=spf1 -all"` beside it, it says `d.test has 2 SPF records`.
+- Likewise, a record at `a\.b.test.` satisfies `include:a.b.test`, which should be shown as missing.
+  And the legal line `\$x.d.test. A 192.0.2.1` stops the run with `expected $ORIGIN or $TTL`.
+
+### For the owner to decide
+Nothing in the spec, the tickets or the notes rules these out, but they could hurt a user. Each was seen.
+1. **Flattening again, as README.md advises, can bounce a sender during the change.** Flatten an
+   include of 40 addresses, `10.0.0.1` to `10.0.39.1`, and ten `a` terms. Drop the first address, and
+   flatten the saved policy again. Both runs use `_flat1`. With the new `_flat1` published first, as
+   advised, 10.0.30.1 fails for as long as the domain's earlier record is live or cached. Names in
+   the file are skipped, but README.md doesn't say to save the live `_flat` records there.
+2. **`--keep` doesn't keep a provider that's also nested.** In README.md's example,
+   `--keep include:office.example` still copies that provider's networks, by way of
+   `include:crm.example`, with no warning. They stay authorized after the provider gives them up.
+3. **Flattening can break a domain that includes this one.** p.test has seven `a` terms and
+   `include:d.test`, which includes 100 networks and ten `a` terms. The last network passed for p.test
+   after 9 lookups. Once d.test is flattened, it's behind three redirects and runs out.
+4. **Addresses that don't belong together are merged, and `--flatten` authorizes them all.** This
+   happens if fresh `dig` output is appended after a host has moved, or if two zones with no `$ORIGIN`
+   are joined and each has `MX 10 mail` and `mail A ...`. There's no warning of a name with no dot.
+5. **`--ip` says a plain `fail` when the file lacks a host's addresses.** That's so for `mx -all` with
+   the host's A record unsaved, and for `a -all` at an ALIAS, a type that's skipped.
+6. **An email address or a URL is taken as the domain.** With a wildcard `*.d.test` of `-all`,
+   `bob@mail.d.test` and `https://mail.d.test` get `fail` for a sender that mail.d.test passes.
+7. **A second `--ip` silently replaces the first.** A failing address and then a passing one exit with 0.
+8. **A skipped type's line isn't checked.** If a file ends in an NS record with no newline, the first
+   record that's appended joins that line, and is lost with no warning.
+9. **A mistyped macro in `exp` is said to be harmless.** `exp=%{z}.test` gets "this modifier changes no
+   result", and no warning from `--ip`, though a strict receiver rejects the record (RFC 7208, 4.6).
+10. **`--flatten` prints `_flat1.d.test` though d.test has a DNAME,** below which DNS serves no
+    records (RFC 6672, section 2.4).
