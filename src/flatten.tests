@@ -434,3 +434,54 @@ test "a network may pass a term that it overlaps, if no result changes" with sce
     `d.test. TXT "v=spf1 -ip4:198.51.100.6 ip4:198.51.100.0/24 ip4:192.0.2.128/25 ip4:198.51.100.4/31 ip6:2001:db8:b::/48 -a:h6.test include:a.test ptr"`,
   ])
 }
+
+test "a mail host whose addresses weren't saved is named" with scenarios {
+  lines: List<Text> = [
+    "d.test mx {"a ".repeat(10)}-all",
+    "d.test A 198.51.100.1",
+    "d.test MX 10 m1.test.",
+    "d.test MX 20 m2.test.",
+    "m1.test A 192.0.2.1",
+  ]
+  expect_printed("", lines, [
+    "; 11 lookups before, 10 after",
+    "; replaced mx (1 lookup) by 1 network",
+    "; warning: m2.test has no A or AAAA record in the file",
+    `d.test. TXT "v=spf1 ip4:192.0.2.1 a a a a a a a a a a -all"`,
+  ])
+}
+
+test "what a replaced include lacks is named once, in order, but not what stays" with scenarios {
+  lines: List<Text> = [
+    "d.test a:stays.test include:b.test a a a a exp=why.d.test -all",
+    "d.test A 192.0.2.1",
+    "b.test mx:x.test a:Gone.test include:c.test -all a:unread.test",
+    "c.test a:gone.test a:six.test a -all",
+    "six.test AAAA 2001:db8::6",
+  ]
+  expect_printed("", lines, [
+    "; 12 lookups before, 5 after",
+    "; replaced include:b.test (7 lookups) by 1 network",
+    "; left out exp=why.d.test",
+    "; warning: c.test has no A or AAAA record in the file",
+    "; warning: gone.test has no A or AAAA record in the file",
+    "; warning: x.test has no mail host in the file",
+    `d.test. TXT "v=spf1 a:stays.test ip6:2001:db8::6 a a a a -all"`,
+  ])
+}
+
+test "a line break in a missing host's name doesn't end its comment" with scenarios {
+  lines: List<Text> = [
+    "d.test mx {"a ".repeat(10)}-all",
+    `d.test MX 10 m\010x.test`,
+    `d.test MX 10 m\013x.test`,
+    "d.test MX 10 mz.test",
+  ]
+  expect_printed("", lines, [
+    "; 11 lookups before, 10 after",
+    "; replaced mx (1 lookup) by 0 networks",
+    "; warning: mz.test has no A or AAAA record in the file",
+    "; warning: m\u{fffd}x.test has no A or AAAA record in the file",
+    `d.test. TXT "v=spf1 a a a a a a a a a a -all"`,
+  ])
+}
