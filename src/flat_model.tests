@@ -7,6 +7,7 @@ import ./fixtures
 import ./flatten
 import ./model { Ending }
 import ./ordering { Order }
+import ./rehearsal
 import ./report
 import ./worlds { Drawn, Term, World, root }
 
@@ -84,7 +85,12 @@ fn total(world: World, terms: [Placed]) -> Int {
   cost(world, terms.map(placed => placed.term)) + records_of(terms, 0).size - 1
 }
 
-data Draft { terms: List<Placed> = [], replaced: List<Text> = [], left_out: List<Text> = [] }
+data Draft {
+  terms: List<Placed> = [],
+  replaced: List<Text> = [],
+  left_out: List<Text> = [],
+  warnings: List<Text> = [],
+}
 
 // Returns the terms' indexes, in the order that they're to be printed.
 fn Draft.places(self, order: Order) -> List<Int> {
@@ -131,6 +137,13 @@ fn may_replace(world: World, term: Term, keep: [Text]) -> Bool {
       .any(found => { found.is_read and found.term.meaning is :unsupported })
 }
 
+fn warning_of(gap: worlds.Gap) -> Text {
+  match gap {
+    :no_address(name) => "; warning: {name} has no A or AAAA record in the file"
+    :no_mail_host(name) => "; warning: {name} has no mail host in the file"
+  }
+}
+
 // Returns false if there's nothing left to replace.
 fn Draft.replace_one(edit self, world: World, keep: [Text]) -> Bool {
   open =
@@ -147,6 +160,10 @@ fn Draft.replace_one(edit self, world: World, keep: [Text]) -> Bool {
   @replaced.push(
     "; replaced {term.text} ({most.with_noun("lookup")}) by {networks.size.with_noun("network")}"
   )
+  for found in model.reached(with_root(world, [term])) {
+    if found.is_read and found.term.gap is some(gap) { @warnings.push_unique(warning_of(gap)) }
+  }
+
   true
 }
 
@@ -217,6 +234,7 @@ fn plain_flatten(world: World, keep: [Text], order: Order) -> List<Text> {
     + draft.replaced
     + moved
     + draft.left_out
+    + draft.warnings.sorted()
     + records.map(((name, terms)) => zone_line(name, record_text(name, terms)))
 }
 
@@ -301,8 +319,36 @@ test "the crowded worlds often meet each of the rules of --flatten" {
   signs = [
     "nothing to do", "more than 100", "would still take", "have to move", "by its terms",
     "left out", "replaced include:", "redirect=_flat2", ":d0.test", "a:d1.test", "ptr:e.test",
+    "no A or AAAA", "no mail host",
   ]
   expect signs.filter(sign => outputs.count(output => output.contains(sign)) < 10) == []
+}
+
+// The records are made from a file that lacks something, and published in the whole zone.
+test "if records that weren't saved would change a result, --flatten names their owner" {
+  set_time_limit(120s)
+  var harmful = 0
+  for seed in 0..seed_count {
+    (world, keep) = crowded_case(seed)
+    name = "{["h", "d", "m"][seed % 3]}{seed / 3 % 4}.test"
+    (unsaved, gap): (Text, worlds.Gap) = if seed % 3 == 2 {
+      ("{name} MX", :no_mail_host(name))
+    } else {
+      ("{name} A", :no_address(name))
+    }
+
+    whole = world.zone_file()
+    saved = whole.lines().filter(line => not line.starts_with(unsaved)).join("\n")
+    lines =
+      flatten.flatten(dns.parse(saved), fixtures.policies_in(saved, root), keep, :as_read).lines
+    if lines.size == 1 { continue }
+    after = rehearsal.published(dns.parse(whole), root, lines) else panic("they can be read back")
+    if rehearsal.keeps_results(fixtures.policies_in(whole, root), after) { continue }
+    harmful += 1
+    expect (seed, lines.has(warning_of(gap))) == (seed, true)
+  }
+
+  expect harmful >= 10
 }
 
 test "--networks-first prints what a plain version does for a crowded world" {

@@ -18,8 +18,17 @@ pub type Meaning =
 // What a strict receiver dislikes about the DNS answers for an a or an mx.
 pub type Flaw = eleven_hosts | alias_loop | nothing_for_v4 | nothing_for_v6
 
+// A name that an a or an mx asks about in vain.
+pub type Gap = no_address(Text) | no_mail_host(Text)
+
 // `result` is what the term's sign gives an address that it matches.
-pub data Term { text: Text, meaning: Meaning, result: Text = "pass", flaws: List<Flaw> = [] }
+pub data Term {
+  text: Text,
+  meaning: Meaning,
+  result: Text = "pass",
+  flaws: List<Flaw> = [],
+  gap: Gap? = none,
+}
 
 // Each domain's terms, as they're written. An include of any other domain is broken.
 pub data World { policies: Map<Text, List<Term>> }
@@ -167,7 +176,13 @@ fn Oddity.term(self, sign: Sign) -> Term {
     :circling_mx => ("mx:circle.test", [], nothing + [:alias_loop])
   }
 
-  Term { ..sign.term(text, :hosts(listed)), flaws }
+  gap: Gap? = match self {
+    :ten_hosts | :eleven_hosts => none
+    :circling_host | :eleven_with_circling | :circling_a => :no_address("circle.test")
+    :circling_mx => :no_mail_host("circle.test")
+  }
+
+  Term { ..sign.term(text, :hosts(listed)), flaws, gap }
 }
 
 fn Lack.term(self, sign: Sign) -> Term {
@@ -182,7 +197,14 @@ fn Lack.term(self, sign: Sign) -> Term {
     :bare_mail_hosts => ("mx:bare.test", [], [])
   }
 
-  Term { ..sign.term(text, :hosts(listed)), flaws }
+  gap: Gap? = match self {
+    :v4_only | :v6_only | :mapped_only => none
+    :no_mail_host => :no_mail_host("h1.test")
+    :null_mx => :no_mail_host("null.test")
+    :bare_mail_hosts => :no_address("gone.test")
+  }
+
+  Term { ..sign.term(text, :hosts(listed)), flaws, gap }
 }
 
 // The records that those terms look up.
@@ -214,7 +236,7 @@ fn Choice.terms(self, own: Int) -> List<Term> {
     :own_mx(sign) => sign.term("mx", :hosts(around_mail_hosts(own, :one)))
     :odd(sign, oddity) => oddity.term(sign)
     :lacking(sign, lack, _) => lack.term(sign)
-    :nowhere(_) => Term { text: "a:gone.test", meaning: :hosts([]), flaws: nothing }
+    :nowhere(_) => Term { text: "a:gone.test", meaning: :hosts([]), flaws: nothing, gap: :no_address("gone.test") }
     :include(sign, target) =>
       sign.term("include:{target.written(own)}", :include(target.domain(own)))
     :include_next(sign) => return Choice.include(sign, :next).terms(own)
