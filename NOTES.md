@@ -30,6 +30,7 @@ The ticket for `--networks-first` leaves these open. Each says what the program 
     address stays undecided.
 11. This program reads those records back unchanged, and none exceeds 450 bytes.
 12. The count of moved networks is true of the printed records.
+13. `--flatten` never replaces a term whose hosts the file lacks without naming them.
 
 ## Other rules that a user would notice
 - A loop or a broken term is listed once, with the shortest chain to its policy. Loops that pass
@@ -98,6 +99,8 @@ The ticket for `--networks-first` leaves these open. Each says what the program 
 - A network counts as moved only if it passes a term that's in the new records, so not for passing
   one that was replaced. An `ip6` of only IPv4-mapped addresses moves and counts like any other.
 - A new `ip6` network may span the IPv4-mapped addresses, but none is printed for those alone.
+- `--flatten` warns of a null MX or a loop of CNAMEs as of any name that lacks its records. A control
+  character in a name is printed as U+FFFD, and the warnings are compared and sorted as printed.
 - The file has a `_flat` name if it has a record of any type there or below it. A wildcard doesn't count.
 - What's left out of a record is listed in the order that it's written. A domain that `--flatten`
   writes is in lower case, and its counts are worded as in the report, as in `1 lookup` and `1,200`.

@@ -1,5 +1,6 @@
 // Finds records to publish in place of a domain's own, by replacing terms with their networks until
 // the policy fits the budget.
+import printf
 import ./addresses { Span }
 import ./dns { Zone }
 import ./expansion
@@ -93,7 +94,19 @@ fn plan(zone: Zone, gathered: [Policy], terms: [inlining.Term], order: Order) ->
 fn lookups_text(count: Int) -> Text { count.with_noun("lookup", "lookups") }
 fn networks_text(count: Int) -> Text { count.with_noun("network", "networks") }
 
-fn Plan.lines(self, inlined: Inlined, lookups_before: Int) -> List<Text> {
+// A mail host's name may have a line break, which would end its comment.
+fn Plan.warnings(self, gathered: [Policy], terms: [inlining.Term]) -> List<Text> {
+  var lines = Set<Text>()
+  for made in @replacements {
+    for message in matches.missing(gathered, terms[made.at].step) {
+      lines.add("; warning: {printf.replace_control_chars(message)}")
+    }
+  }
+
+  lines.keys().sorted()
+}
+
+fn Plan.lines(self, gathered: [Policy], inlined: Inlined, lookups_before: Int) -> List<Text> {
   ["; {lookups_text(lookups_before)} before, {@lookups} after"]
     + inlined.redirects.map(redirect => "; replaced {redirect} by its terms")
     + @replacements.map(made => {
@@ -102,6 +115,7 @@ fn Plan.lines(self, inlined: Inlined, lookups_before: Int) -> List<Text> {
     })
     + (if @moved > 0 { ["; moved {networks_text(@moved)} forward"] } else { [] })
     + inlined.left_out.map(term => "; left out {term}")
+    + @warnings(gathered, inlined.terms)
     + @packed.records.map(record => zone_syntax.txt_line(record.name, record.text))
 }
 
@@ -124,7 +138,7 @@ fn new_zone_file(zone: Zone, gathered: [Policy], keep: [Text], order: Order) -> 
   planned = plan(zone, gathered, inlined.terms, order)
   if planned.packed.stranded is some(term) { fail Refusal { reason: "{term} would have to move" } }
 
-  lines = planned.lines(inlined, before)
+  lines = planned.lines(gathered, inlined, before)
   if rehearsal.published(zone, gathered[0].domain, lines) is some(after)
       and rehearsal.keeps_results(gathered, after) {
     return lines

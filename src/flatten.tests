@@ -62,6 +62,7 @@ test "kept terms stay, and ties go to the fewest networks and then the first" wi
       "; replaced a:gone.test (1 lookup) by 0 networks",
       "; replaced mx (1 lookup) by 1 network",
       "; replaced a:h2.test (1 lookup) by 1 network",
+      "; warning: gone.test has no A or AAAA record in the file",
       `d.test. TXT "v=spf1 include:two.test a ip4:198.51.100.1 +include:Big.test ip4:198.51.100.2 include:big2.test -all"`,
     ],
   )
@@ -193,6 +194,7 @@ test "a policy may take 100 lookups, but no more" with scenarios {
     [
       "; 100 lookups before, 0 after",
       "; replaced +include:b.test (100 lookups) by 1 network",
+      "; warning: b.test has no A or AAAA record in the file",
       `d.test. TXT "v=spf1 +ip4:192.0.2.1"`,
     ],
   )
@@ -210,6 +212,7 @@ test "a term that's too long for a record is replaced, or else refused" with sce
   expect_printed("--keep include:b.test", lines, [
     "; 11 lookups before, 10 after",
     "; replaced {long} (1 lookup) by 0 networks",
+    "; warning: {long[2..]} has no A or AAAA record in the file",
     `d.test. TXT "v=spf1 include:b.test include:b.test"`,
   ])
   expect_refusal("--keep {long}", lines, "{long} is too long for a record")
@@ -221,6 +224,7 @@ test "a record's name is in lower case, and a missing policy gets the usual mess
     stdout: """
       ; 11 lookups before, 10 after
       ; replaced a (1 lookup) by 0 networks
+      ; warning: d.test has no A or AAAA record in the file
       d.test. TXT "v=spf1 a a a a a a a a a a"
 
       """,
@@ -346,6 +350,7 @@ test "the count of moved networks comes before what's left out" with scenarios {
     "; moved 1 network forward",
     "; left out exp=why.d.test",
     "; left out ip4:192.0.2.9",
+    "; warning: gone.test has no A or AAAA record in the file",
     `d.test. TXT "v=spf1 ?ip4:203.0.113.0/24 a mx:r.test include:a.test -all"`,
   ])
 }
@@ -359,6 +364,7 @@ test "a network that only followed a replaced term hasn't moved" with scenarios 
     "; 11 lookups before, 6 after",
     "; replaced include:e.test (5 lookups) by 0 networks",
     "; moved 1 network forward",
+    "; warning: gone.test has no A or AAAA record in the file",
     `d.test. TXT "v=spf1 ip4:203.0.113.1 ip6:::ffff:192.0.2.1 include:e.test a"`,
   ])
 }

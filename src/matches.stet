@@ -19,6 +19,13 @@ pub fn leads_to_unsupported(gathered: [Policy], step: Step) -> Bool {
   gathered[target].steps.any(inner => leads_to_unsupported(gathered, inner))
 }
 
+// Returns the warnings of all that the file lacks for the step, and so `networks` leaves out.
+pub fn missing(gathered: [Policy], step: Step) -> List<Text> {
+  if step.action is :hosts(found) { return found.missing }
+  target = step.action.target() else return []
+  gathered[target].steps.flat_map(inner => missing(gathered, inner))
+}
+
 // Returns the fewest networks that hold just the addresses that an `a`, `mx` or `include` matches.
 // IPv4 comes first, and each family ascends.
 pub fn networks(gathered: [Policy], step: Step) -> List<Span> {

@@ -10,6 +10,7 @@ pub data HostLookup {
   empty_for: List<Family> = [],  // the senders for whom the term's own name has nothing
   has_many_hosts: Bool = false,  // more than an mx may have
   has_alias_loop: Bool = false,  // at the term's own name, or at a mail host's
+  missing: List<Text> = [],      // the warnings of names whose records the file lacks
 }
 
 // What a term does. A policy's number is its index in the list that `gather` returns.
@@ -113,6 +114,12 @@ fn HostLookup.ask(
   }
 }
 
+fn HostLookup.miss(edit self, name: Str, wanted: Str, edit notes: List<Text>) {
+  message = "{name} has no {wanted} in the file"
+  @missing.push(message)
+  notes.push(message)
+}
+
 // Only ip4 terms and A records can match an IPv4-mapped sender (RFC 7208, section 5).
 fn can_match(network: Span, edit notes: List<Text>) -> Bool {
   if not network.is_mapped() { return true }
@@ -125,7 +132,7 @@ fn can_match(network: Span, edit notes: List<Text>) -> Bool {
 fn look_up_a(zone: Zone, name: Str, hosts: spf.Hosts, edit notes: List<Text>) -> HostLookup {
   var lookup = HostLookup {}
   found = lookup.ask(zone, name, :addresses, edit notes).addresses
-  if found.is_empty() { notes.push("{name} has no A or AAAA record in the file") }
+  if found.is_empty() { lookup.miss(name, "A or AAAA record", edit notes) }
   networks = found.map(address => {
     Span.around(address, if address is :v4(_) { hosts.v4_prefix } else { hosts.v6_prefix })
   })
@@ -141,7 +148,7 @@ fn look_up_mx(zone: Zone, name: Str, hosts: spf.Hosts, edit notes: List<Text>) -
   found = lookup.ask(zone, name, :mail_hosts, edit notes).mail_hosts
   if found.is_empty() {
     lookup.empty_for = Family.all
-    notes.push("{name} has no mail host in the file")
+    lookup.miss(name, "mail host", edit notes)
   }
 
   if found.size > max_mail_hosts {
@@ -155,6 +162,7 @@ fn look_up_mx(zone: Zone, name: Str, hosts: spf.Hosts, edit notes: List<Text>) -
     of_host = look_up_a(zone, host, hosts, edit notes)
     if of_host.has_alias_loop { lookup.has_alias_loop = true }
     lookup.networks.append(of_host.networks)
+    lookup.missing.append(of_host.missing)
   }
 
   lookup

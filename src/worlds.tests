@@ -236,7 +236,12 @@ fn Choice.terms(self, own: Int) -> List<Term> {
     :own_mx(sign) => sign.term("mx", :hosts(around_mail_hosts(own, :one)))
     :odd(sign, oddity) => oddity.term(sign)
     :lacking(sign, lack, _) => lack.term(sign)
-    :nowhere(_) => Term { text: "a:gone.test", meaning: :hosts([]), flaws: nothing, gap: :no_address("gone.test") }
+    :nowhere(_) => Term {
+      text: "a:gone.test",
+      meaning: :hosts([]),
+      flaws: nothing,
+      gap: :no_address("gone.test"),
+    }
     :include(sign, target) =>
       sign.term("include:{target.written(own)}", :include(target.domain(own)))
     :include_next(sign) => return Choice.include(sign, :next).terms(own)
