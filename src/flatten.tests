@@ -491,3 +491,18 @@ test "a line break in a missing host's name doesn't end its comment" with scenar
     `d.test. TXT "v=spf1 a a a a a a a a a a -all"`,
   ])
 }
+
+test "a domain whose policy comes by a CNAME is refused" with scenarios {
+  lines: List<Text> = [
+    "news.d.test. CNAME P.test.",
+    "p.test mx include:b.test -all",
+    "p.test MX 10 m.test.",
+    "m.test A 192.0.2.1",
+    "b.test {"a ".repeat(9)}-all",
+    "b.test A 198.51.100.1",
+  ]
+  expect_run("news.d.test - --flatten", lines, CommandResult {
+    exit_code: 1,
+    stdout: "Can't flatten news.d.test: it's a CNAME for p.test.\n",
+  })
+}
