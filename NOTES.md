@@ -104,5 +104,6 @@ The ticket for `--networks-first` leaves these open. Each says what the program 
 - The file has a `_flat` name if it has a record of any type there or below it. A wildcard doesn't count.
 - What's left out of a record is listed in the order that it's written. A domain that `--flatten`
   writes is in lower case, and its counts are worded as in the report, as in `1 lookup` and `1,200`.
-- The first new record is named for the domain, even if its old one came by a CNAME or a wildcard.
+- The first new record is named for the domain, even if its old one was a wildcard's. A domain that
+  a wildcard's CNAME covers is refused, as one with its own CNAME is.
 - Huge policies may take the time and memory that README.md gives under Speed.

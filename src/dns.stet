@@ -185,6 +185,12 @@ fn Records.answers(self, question: Question) -> Bool {
   }
 }
 
+// Returns the target of the first CNAME that `look_up` follows, if it follows any.
+pub fn Zone.first_alias(self, name: Str, question: Question) -> Text? {
+  records = try @records_at(name)
+  if records.answers(question) { none } else { records.alias }
+}
+
 // Follows CNAMEs to the records that answer the question. A name's own records come before its
 // CNAME, since some DNS hosts allow both at the top of a zone.
 pub fn Zone.look_up(self, name: Str, question: Question) -> Records {

@@ -135,6 +135,11 @@ fn new_zone_file(zone: Zone, gathered: [Policy], keep: [Text], order: Order) -> 
   if before > max_lookups { fail too_many }
   if before <= lookup_budget { return ["; nothing to do: {lookups_text(before)}"] }
 
+  // A TXT could only take the CNAME's place, and all else that came by the CNAME would be lost.
+  if zone.first_alias(gathered[0].domain, :texts) is some(target) {
+    fail Refusal { reason: "it's a CNAME for {target}" }
+  }
+
   planned = plan(zone, gathered, inlined.terms, order)
   if planned.packed.stranded is some(term) { fail Refusal { reason: "{term} would have to move" } }
 

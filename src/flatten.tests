@@ -280,10 +280,10 @@ test "a domain that a redirect can't name is refused if it needs one" with scena
   )
 }
 
-test "a domain that's a CNAME gets a record of its own" with scenarios {
+test "a domain that has its own policy beside a CNAME is flattened" with scenarios {
   lines: List<Text> = [
     "d.test CNAME e.test",
-    "e.test a -include:b.test include:b.test",
+    "d.test a -include:b.test include:b.test",
     "e.test A 192.0.2.1",
     five,
   ]
@@ -504,5 +504,30 @@ test "a domain whose policy comes by a CNAME is refused" with scenarios {
   expect_run("news.d.test - --flatten", lines, CommandResult {
     exit_code: 1,
     stdout: "Can't flatten news.d.test: it's a CNAME for p.test.\n",
+  })
+}
+
+test "the first CNAME is named, even if it's a wildcard's" with scenarios {
+  lines: List<Text> = [
+    "{each("d", "*")}.test CNAME e.test",
+    "e.test CNAME f.test",
+    "f.test include:b.test include:b.test a",
+    five,
+  ]
+  expect_refusal(each("", "--keep a --keep include:b.test"), lines, "it's a CNAME for e.test")
+}
+
+test "a CNAME is refused only if there's something to flatten" with scenarios {
+  alias: Text = "d.test CNAME e.test"
+  expect_printed("", [alias, "e.test {"a ".repeat(10)}"], ["; nothing to do: 10 lookups"])
+  expect_refusal("", [alias, "e.test {"a ".repeat(101)}"], "it takes more than 100 lookups")
+  expect_refusal(
+    "",
+    [alias, "e.test {"a ".repeat(11)}oops"],
+    "it has a loop, a broken include or an invalid term",
+  )
+  expect_run("d.test - --flatten --keep mx", [alias, "e.test {"a ".repeat(11)}"], CommandResult {
+    exit_code: 2,
+    stderr: "spf-budget: --keep mx names none of the policy's terms\n",
   })
 }
