@@ -531,3 +531,40 @@ test "a CNAME is refused only if there's something to flatten" with scenarios {
     stderr: "spf-budget: --keep mx names none of the policy's terms\n",
   })
 }
+
+// An include of b.test takes ten lookups.
+const ten_and_hosts: List<Text> = [
+  "d.test A 203.0.113.1",
+  "d.test MX 10 d.test.",
+  "b.test {"a ".repeat(9)}-all",
+  "b.test A 198.51.100.1",
+]
+
+test "a network stays behind an include with an unsupported term, and others move" with scenarios {
+  lines: List<Text> = [
+    "d.test mx include:b.test include:s.test a ip4:192.0.2.1 -all",
+    `s.test exists:%{i}.s.test -all`,
+  ]
+  expect_printed("--networks-first", lines + ten_and_hosts, [
+    "; 14 lookups before, 4 after",
+    "; replaced include:b.test (10 lookups) by 1 network",
+    "; moved 2 networks forward",
+    "; a network stays behind include:s.test",
+    `d.test. TXT "v=spf1 ip4:198.51.100.1 mx include:s.test ip4:192.0.2.1 a -all"`,
+  ])
+}
+
+test "a network stays behind a term that gives one of its addresses another result" with scenarios {
+  lines: List<Text> = [
+    "d.test a -a:bad.test ip4:203.0.113.0/24 ip4:192.0.2.0/24 mx include:b.test exp=why.d.test ~all",
+    "bad.test A 192.0.2.66",
+  ]
+  expect_printed("--networks-first {each("", "--keep a:bad.test")}", lines + ten_and_hosts, [
+    "; 13 lookups before, 3 after",
+    "; replaced include:b.test (10 lookups) by 1 network",
+    "; moved 2 networks forward",
+    "; a network stays behind -a:bad.test",
+    "; left out exp=why.d.test",
+    `d.test. TXT "v=spf1 ip4:203.0.113.0/24 a -a:bad.test ip4:192.0.2.0/24 ip4:198.51.100.1 mx ~all"`,
+  ])
+}
