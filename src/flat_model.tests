@@ -92,24 +92,64 @@ data Draft {
   warnings: List<Text> = [],
 }
 
-// Returns the terms' indexes, in the order that they're to be printed.
-fn Draft.places(self, order: Order) -> List<Int> {
-  List.filled_by(@terms.size, at => at).sorted_by(at => {
-    order is :networks_first and @terms[at].term.meaning is not :networks(_)
+fn reads_unsupported(world: World, term: Term) -> Bool {
+  model.reached(with_root(world, [term]))
+    .any(found => { found.is_read and found.term.meaning is :unsupported })
+}
+
+fn may_pass(world: World, network: Term, other: Term) -> Bool {
+  if reads_unsupported(world, other) { return false }
+  if network.result == other.result { return true }
+  :networks([own]) = network.meaning else panic("an ip4 or an ip6")
+  alone = with_root(world, [other])
+  not (alone.edges() + [own.first, own.last()]).any(ip => {
+    own.contains_exact(ip.unmapped()) and unlimited_result(alone, ip) is :matched(_)
   })
 }
 
-fn Draft.ordered(self, order: Order) -> List<Placed> { @places(order).map(at => @terms[at]) }
+// `places` has the terms' indexes, in the order that they're to be printed.
+data Arrangement { places: List<Int> = [], stoppers: Set<Int> = Set() }
 
-fn Draft.moved_lines(self, order: Order) -> List<Text> {
-  places = @places(order)
+fn Draft.arranged(self, world: World, order: Order) -> Arrangement {
+  var made = Arrangement {}
+  for at, placed in @terms {
+    made.places.push(at)
+    if order is :as_read or placed.term.meaning is not :networks(_) { continue }
+    for ahead in reverse 0..at {
+      other = @terms[made.places[ahead]].term
+      if other.meaning is :networks(_) { break }
+      if not may_pass(world, placed.term, other) {
+        made.stoppers.add(made.places[ahead])
+        break
+      }
+
+      made.places.swap(ahead, ahead + 1)
+    }
+  }
+
+  made
+}
+
+fn Draft.ordered(self, world: World, order: Order) -> List<Placed> {
+  @arranged(world, order).places.map(at => @terms[at])
+}
+
+fn Draft.fits(self, world: World, order: Order) -> Bool {
+  // The first test only saves time.
+  cost(world, @terms.map(placed => placed.term)) <= 10
+    and total(world, @ordered(world, order)) <= 10
+}
+
+fn Draft.order_comments(self, world: World, order: Order) -> List<Text> {
+  Arrangement { places, stoppers } = @arranged(world, order)
   var count = 0
   for now, was in places {
     has_overtaken = places[now + 1..].any(later => later < was)
     if @terms[was].term.meaning is :networks(_) and has_overtaken { count += 1 }
   }
 
-  if count == 0 { [] } else { ["; moved {count.with_noun("network")} forward"] }
+  stays = stoppers.keys().sorted().map(at => "; a network stays behind {@terms[at].term.text}")
+  if count == 0 { stays } else { ["; moved {count.with_noun("network")} forward"] + stays }
 }
 
 fn Draft.take_terms(edit self, world: World, home: Str, keep: [Text]) {
@@ -133,8 +173,7 @@ fn Draft.take_terms(edit self, world: World, home: Str, keep: [Text]) {
 fn may_replace(world: World, term: Term, keep: [Text]) -> Bool {
   term.meaning is :hosts(_) | :include(_)
     and not keep.has(unsigned(term))
-    and not model.reached(with_root(world, [term]))
-      .any(found => { found.is_read and found.term.meaning is :unsupported })
+    and not reads_unsupported(world, term)
 }
 
 fn warning_of(gap: worlds.Gap) -> Text {
@@ -202,13 +241,13 @@ fn plain_flatten(world: World, keep: [Text], order: Order) -> List<Text> {
 
   var draft = Draft {}
   draft.take_terms(world, root, keep)
-  while total(world, draft.ordered(order)) > 10 {
+  while not draft.fits(world, order) {
     if not draft.replace_one(world, keep) {
-      return refusal("it would still take {total(world, draft.ordered(order))} lookups")
+      return refusal("it would still take {total(world, draft.ordered(world, order))} lookups")
     }
   }
 
-  records = records_of(draft.ordered(order), 0)
+  records = records_of(draft.ordered(world, order), 0)
   var published = copy world
   for (name, terms) in records {
     for placed in terms {
@@ -221,18 +260,15 @@ fn plain_flatten(world: World, keep: [Text], order: Order) -> List<Text> {
     published.policies[name] = terms.map(placed => placed.term)
   }
 
-  moved = draft.moved_lines(order)
-  if not moved.is_empty() and not keeps_results(world, published) {
-    return refusal("the new records wouldn't give the same results")
-  }
-
+  // No order is an excuse for changing a result, or for refusing because it would.
+  expect keeps_results(world, published)
   for ip in Set.of(world.edges() + published.edges()) {
     expect model.real_check(published, ip).ending == unlimited_result(world, ip)
   }
 
-  ["; {before} lookups before, {total(world, draft.ordered(order))} after"]
+  ["; {before} lookups before, {total(world, draft.ordered(world, order))} after"]
     + draft.replaced
-    + moved
+    + draft.order_comments(world, order)
     + draft.left_out
     + draft.warnings.sorted()
     + records.map(((name, terms)) => zone_line(name, record_text(name, terms)))
@@ -251,7 +287,7 @@ fn mended(world: World) -> World {
   changed
 }
 
-// Drops the unsupported terms and has all but `all` pass, so that the order can't change a result.
+// Drops the unsupported terms and has all but `all` pass, so that no network has to stay behind.
 fn agreeable(world: World) -> World {
   var changed = copy world
   for _, edit terms in changed.policies {
@@ -366,7 +402,10 @@ test "the crowded worlds often meet each of the rules of --networks-first" {
   signs = [
     "would still take",
     "have to move",
-    "the same results",
+    "behind exists:",
+    "behind include:",
+    "behind -a",
+    "forward\n; a network",
     "networks forward",
     "forward\n; left out",
     "networks\n; moved",
