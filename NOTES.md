@@ -1,15 +1,5 @@
 # Notes
 
-## Open questions
-The ticket for `--networks-first` leaves these open. Each says what the program does for now.
-- What if putting the networks first would change a result? The first match wins, so in
-  `-a:bad.test ip4:192.0.2.0/24` the network would pass the host that the `a` turns down. In
-  `exists:e.test ip4:192.0.2.1` it would decide an undecided address. Rule 10 outranks the ticket,
-  so such records get the refusal `the new records wouldn't give the same results`. The owner may
-  prefer that each network moves only as far as it safely can, which would leave some senders waiting.
-- Does a network "follow" a `redirect` that's written before it? No, the count of moved networks goes
-  by the order of reading, in which a `redirect` is last.
-
 ## Rules that must always hold
 1. An address that matches within ten lookups is never reported as failing because of something
    later in the policy.
@@ -31,6 +21,8 @@ The ticket for `--networks-first` leaves these open. Each says what the program 
 11. This program reads those records back unchanged, and none exceeds 450 bytes.
 12. The count of moved networks is true of the printed records.
 13. `--flatten` never replaces a term whose hosts the file lacks without naming them.
+14. Networks that move forward change no address's result, so the new order alone never causes the
+    refusal about results.
 
 ## Other rules that a user would notice
 - A loop or a broken term is listed once, with the shortest chain to its policy. Loops that pass
@@ -97,7 +89,11 @@ The ticket for `--networks-first` leaves these open. Each says what the program 
 - `TERM is too long for a record` means that the term leaves no room for what has to follow it, even
   once all that may be replaced has been. It comes in place of `it would still take N lookups`.
 - A network counts as moved only if it passes a term that's in the new records, so not for passing
-  one that was replaced. An `ip6` of only IPv4-mapped addresses moves and counts like any other.
+  one that was replaced. That goes by the order of reading, in which a `redirect` is last. An `ip6` of
+  only IPv4-mapped addresses moves and counts like any other.
+- A term with another qualifier stops a network even if an earlier term takes all the addresses that
+  they share, but not if those are all IPv4-mapped. Two copies of a term that each stop a network get a
+  comment each.
 - A new `ip6` network may span the IPv4-mapped addresses, but none is printed for those alone.
 - `--flatten` warns of a null MX or a loop of CNAMEs as of any name that lacks its records. A control
   character in a name is printed as U+FFFD, and the warnings are compared and sorted as printed.

@@ -22,67 +22,106 @@ pub data UnknownTerm { wanted: Text }
 data Refusal { reason: Text }
 
 // `at` is the term's index among the inlined terms.
-data Replacement { at: Size, lookups: Int, networks: List<Span> }
+data Replacement { at: Size, lookups: Int, network_count: Int }
 
-// `lookups` is what the new records take in all, and `moved` counts networks.
-data Plan { replacements: List<Replacement>, packed: Packed, lookups: Int, moved: Int }
+data Plan {
+  replacements: List<Replacement>,
+  packed: Packed,
+  lookups: Int,          // what the new records take in all
+  moved: Int,            // how many networks moved forward
+  stoppers: List<Text>,  // the terms that a network stays behind, as they're written
+}
+
+// Returns the networks that a term matches, if they're known and might be needed.
+fn networks_of(gathered: [Policy], term: inlining.Term, order: Order) -> List<Span>? {
+  match term.step.action {
+    :network(network) => [network]
+    :no_effect => []
+    :hosts(_) | :include(_) => {
+      if term.is_kept and order is :as_read { return none }
+      if matches.leads_to_unsupported(gathered, term.step) { return none }
+      matches.networks(gathered, term.step)
+    }
+    :all | :redirect(_) | :broken(_) | :unsupported(_) | :invalid(_) => none
+  }
+}
 
 // Returns all that may be replaced, in the order that it would be. The sort is stable.
-fn candidates(gathered: [Policy], terms: [inlining.Term]) -> List<Replacement> {
+fn candidates(
+  gathered: [Policy],
+  terms: [inlining.Term],
+  networks: [List<Span>?],
+) -> List<Replacement> {
   var found = List<Replacement>()
   for at, term in terms {
-    if term.is_kept or term.step.action is not :hosts(_) | :include(_) { continue }
-    if matches.leads_to_unsupported(gathered, term.step) { continue }
-    found.push(Replacement {
-      at,
-      lookups: matches.lookups(gathered, term.step),
-      networks: matches.networks(gathered, term.step),
-    })
+    if term.is_kept or not term.step.action.costs_lookup() { continue }
+    network_count = networks[at]?.size else continue
+    found.push(Replacement { at, lookups: matches.lookups(gathered, term.step), network_count })
   }
 
-  found.sort_by(replacement => (-replacement.lookups, replacement.networks.size))
+  found.sort_by(replacement => (-replacement.lookups, replacement.network_count))
   found
 }
 
-fn new_terms(terms: [inlining.Term], replacements: [Replacement]) -> List<packing.Term> {
-  var written = List<packing.Term>()
-  for at, term in terms {
-    if replacements.first_where(replacement => replacement.at == at) is some(replacement) {
-      sign = spf.cut_sign(term.step.text).0
-      for network in replacement.networks {
-        mechanism = if network.family is :v4 { "ip4" } else { "ip6" }
-        written.push(packing.Term {
-          text: "{sign}{mechanism}:{network.describe()}",
-          is_network: true,
-        })
+fn new_terms(
+  terms: [inlining.Term],
+  networks: [List<Span>?],
+  replacements: [Replacement],
+) -> List<ordering.Term> {
+  var made = List<ordering.Term>()
+  for source, term in terms {
+    qualifier = term.step.qualifier
+    some(matched) = networks[source] else {
+      made.push(ordering.Term { source, kind: :opaque, qualifier, matched: [] })
+      continue
+    }
+
+    if replacements.any(replacement => replacement.at == source) {
+      for network in matched.chunks(1) {
+        made.push(ordering.Term { source, kind: :network, qualifier, matched: network })
       }
     } else {
-      written.push(packing.Term.of(term.step.text, term.meaning, term.domain))
+      kind: ordering.Kind = if term.meaning is :network(_) { :network } else { :lookup }
+      made.push(ordering.Term { source, kind, qualifier, matched })
     }
   }
 
-  written
+  made
+}
+
+fn spell_out(term: ordering.Term, source: inlining.Term) -> packing.Term {
+  is_copied = term.kind is :network and source.meaning is not :network(_)
+  if not is_copied {
+    return packing.Term.of(source.step.text, source.meaning, source.domain)
+  }
+
+  network = term.matched[0]
+  mechanism = if network.family is :v4 { "ip4" } else { "ip6" }
+  packing.Term { text: "{spf.cut_sign(source.step.text).0}{mechanism}:{network.describe()}" }
 }
 
 // Makes the first `count` replacements, for the least count that fits. One more may add redirects
 // that cost more than it saves, so each count is tried in turn.
 fn plan(zone: Zone, gathered: [Policy], terms: [inlining.Term], order: Order) -> Plan {
-  ranked = candidates(gathered, terms)
+  networks = terms.map(term => networks_of(gathered, term, order))
+  ranked = candidates(gathered, terms, networks)
   unreplaced = terms.sum(term => matches.lookups(gathered, term.step))
   var reason = ""
   for count in 0..=ranked.size {
     replacements = ranked[..count]
     left = unreplaced - replacements.sum(replacement => replacement.lookups)
     if left > lookup_budget and count < ranked.size { continue }
-    arranged = ordering.arrange(new_terms(terms, replacements), order)
-    packed = packing.pack(zone, gathered[0].domain, arranged.terms) catch long {
+    arranged = ordering.arrange(new_terms(terms, networks, replacements), order)
+    written = arranged.terms.map(term => spell_out(term, terms[term.source]))
+    packed = packing.pack(zone, gathered[0].domain, written) catch long {
       reason = "{long.term} is too long for a record"
       continue
     }
 
     lookups = left + packed.records.size - 1
     if lookups <= lookup_budget {
-      return Plan { replacements, packed, lookups, moved: arranged.moved }
+      stoppers = arranged.stoppers.map(term => terms[term.source].step.text)
+      return Plan { replacements, packed, lookups, moved: arranged.moved, stoppers }
     }
 
     reason = "it would still take {lookups_text(lookups)}"
@@ -110,10 +149,11 @@ fn Plan.lines(self, gathered: [Policy], inlined: Inlined, lookups_before: Int) -
   ["; {lookups_text(lookups_before)} before, {@lookups} after"]
     + inlined.redirects.map(redirect => "; replaced {redirect} by its terms")
     + @replacements.map(made => {
-      networks = networks_text(made.networks.size)
+      networks = networks_text(made.network_count)
       "; replaced {inlined.terms[made.at].step.text} ({lookups_text(made.lookups)}) by {networks}"
     })
     + (if @moved > 0 { ["; moved {networks_text(@moved)} forward"] } else { [] })
+    + @stoppers.map(term => "; a network stays behind {term}")
     + inlined.left_out.map(term => "; left out {term}")
     + @warnings(gathered, inlined.terms)
     + @packed.records.map(record => zone_syntax.txt_line(record.name, record.text))

@@ -383,11 +383,18 @@ test "the networks may push the other terms into a later record" with scenarios 
     "d.test. TXT \"v=spf1 {sixteens(100, 13)} ip4:10.126.0.0\" \"/16 {sixteens(128, 9)} redirect=_flat1.d.test\"",
     "_flat1.d.test. TXT \"v=spf1 {sixteens(146, 2)} ip4:198.51.100.2 ip4:203.0.113.10 a:d.test mx:d.test/24 -all\"",
   ])
-  expect_refusal(
-    "--networks-first",
-    ["d.test ptr {sixteens(100, 25)} include:a.test include:b.test"] + providers,
-    "ptr would have to move",
-  )
+}
+
+test "the networks don't push a ptr out of its record" with scenarios {
+  lines = ["d.test ptr {sixteens(100, 25)} include:a.test include:b.test"] + providers
+  expect_printed("--networks-first", lines, [
+    "; 11 lookups before, 6 after",
+    "; replaced include:b.test (6 lookups) by 3 networks",
+    "; moved 3 networks forward",
+    "; a network stays behind ptr",
+    "d.test. TXT \"v=spf1 ptr {sixteens(100, 13)} ip4:10.126\" \".0.0/16 {sixteens(128, 9)} redirect=_flat1.d.test\"",
+    "_flat1.d.test. TXT \"v=spf1 {sixteens(146, 2)} ip4:192.0.2.128/25 ip4:198.51.100.4/31 ip6:2001:db8:b::/48 include:a.test\"",
+  ])
 }
 
 test "whether a policy fits is judged on the reordered records" with scenarios {
@@ -422,14 +429,36 @@ test "networks aren't put first if that would change a result" with scenarios {
   terms = each(
     "-a:h6.test ip4:198.51.100.0/24",  // A host that's turned down would pass.
     "a:h6.test -ip4:198.51.100.0/24",  // A host that passes would fail.
-    "~a:h4.test",                      // It's among the copied networks.
     "exists:e.test",                   // They're all undecided.
   )
-  lines = ["d.test {terms} include:a.test include:b.test -all"] + providers
-  expect_refusal("--networks-first", lines, changes_results)
+  lines = ["d.test {terms} include:b.test include:a.test -all"] + providers
+  expect_printed("--networks-first", lines, [
+    "; 11 lookups before, 5 after",
+    "; replaced include:b.test (6 lookups) by 3 networks",
+    "; a network stays behind {terms.cut(' ').0}",
+    "d.test. TXT \"v=spf1 {terms} ip4:192.0.2.128/25 ip4:198.51.100.4/31 ip6:2001:db8:b::/48 include:a.test -all\"",
+  ])
 }
 
-test "a network may pass a term that it overlaps, if no result changes" with scenarios {
+test "each term that stops a network, written or copied, is named as written" with scenarios {
+  lines: List<Text> = [
+    "d.test redirect=r.test",
+    "r.test ~A ~a:h5.test +a include:b.test ~A ip4:198.51.100.4 ~A ?ip4:198.51.100.4",
+    "r.test A 198.51.100.4",
+  ]
+  expect_printed("--networks-first", lines + providers, [
+    "; 12 lookups before, 5 after",
+    "; replaced redirect=r.test by its terms",
+    "; replaced include:b.test (6 lookups) by 3 networks",
+    "; moved 3 networks forward",
+    "; a network stays behind ~a:h5.test",
+    "; a network stays behind ~A",
+    "; a network stays behind ~A",
+    `d.test. TXT "v=spf1 ip4:192.0.2.128/25 ~A:r.test ~a:h5.test ip4:198.51.100.4/31 ip6:2001:db8:b::/48 +a:r.test ~A:r.test ip4:198.51.100.4 ~A:r.test ?ip4:198.51.100.4"`,
+  ])
+}
+
+test "a term stops a network even if an earlier one takes the addresses they share" with scenarios {
   lines: List<Text> = [
     "d.test -ip4:198.51.100.6 -a:h6.test include:a.test ip4:198.51.100.0/24 include:b.test ptr",
   ]
@@ -437,7 +466,8 @@ test "a network may pass a term that it overlaps, if no result changes" with sce
     "; 12 lookups before, 6 after",
     "; replaced include:b.test (6 lookups) by 3 networks",
     "; moved 4 networks forward",
-    `d.test. TXT "v=spf1 -ip4:198.51.100.6 ip4:198.51.100.0/24 ip4:192.0.2.128/25 ip4:198.51.100.4/31 ip6:2001:db8:b::/48 -a:h6.test include:a.test ptr"`,
+    "; a network stays behind -a:h6.test",
+    `d.test. TXT "v=spf1 -ip4:198.51.100.6 -a:h6.test ip4:198.51.100.0/24 ip4:192.0.2.128/25 ip4:198.51.100.4/31 ip6:2001:db8:b::/48 include:a.test ptr"`,
   ])
 }
 
@@ -566,5 +596,19 @@ test "a network stays behind a term that gives one of its addresses another resu
     "; a network stays behind -a:bad.test",
     "; left out exp=why.d.test",
     `d.test. TXT "v=spf1 ip4:203.0.113.0/24 a -a:bad.test ip4:192.0.2.0/24 ip4:198.51.100.1 mx ~all"`,
+  ])
+}
+
+test "IPv4-mapped addresses, which no sender has, hold no network back" with scenarios {
+  (terms, network) = each(
+    ("all", "ip6:::ffff:192.0.2.1"),
+    ("-ip6:::fffe:0:0/96 ip6:::fffe:0:0/95 ip6:::1:0:0:0", "ip6:::fffe:0:0/95"),
+  )
+  lines: List<Text> = ["d.test -include:s.test {network} -include:b.test", "s.test {terms}"]
+  expect_printed("--networks-first", lines + ten_and_hosts, [
+    "; 11 lookups before, 1 after",
+    "; replaced -include:b.test (10 lookups) by 1 network",
+    "; moved 2 networks forward",
+    "d.test. TXT \"v=spf1 {network} -ip4:198.51.100.1 -include:s.test\"",
   ])
 }

@@ -1,41 +1,106 @@
 // Puts the new terms in the order that they're to be published in.
 //
-// The first match wins, so another order may give other results. It's rehearsal that finds out.
-import ./packing { Term }
+// The first match wins, so a network passes only the terms from which it can take no result.
+import ./addresses { Family, Span }
+import ./spf { Qualifier }
 
 pub type Order = as_read | networks_first
 
-// `moved` counts the networks that now come before a term that they used to follow.
-pub data Arranged { terms: List<Term>, moved: Int = 0 }
+pub type Kind =
+  | network  // an ip4 or an ip6
+  | lookup   // an a, an mx or an include whose networks are known
+  | opaque   // any other term, which might give any address any result
 
-// Counts the networks that follow some term that isn't one.
-spec fn held_up(terms: [Term]) -> Int {
-  range_list(0, terms.size).count(at => {
-    terms[at].is_network and terms[..at].any(earlier => not earlier.is_network)
-  })
+// `source` is the index of the inlined term that this is, or was copied from. The networks in
+// `matched` don't overlap, and they ascend, with IPv4 first.
+pub data Term { source: Size, kind: Kind, qualifier: Qualifier, matched: [Span] }
+
+// `moved` counts the networks that now come before a term that they used to follow, and `stoppers`
+// has the terms that a network couldn't pass.
+pub data Arranged { terms: List<Term>, moved: Int = 0, stoppers: List<Term> = [] }
+
+fn is_below(lower: Span, upper: Span) -> Bool {
+  if lower.family == upper.family { lower.last < upper.first } else { lower.family is :v4 }
 }
 
-// Of the terms that aren't networks, only `all` is free, and that's last in either order.
-pub fn arrange(take terms: List<Term>, order: Order) -> Arranged {
-  claim result.terms == match order {
-    :as_read => old terms
-    :networks_first =>
-      (old terms).filter(term => term.is_network) + (old terms).filter(term => not term.is_network)
-  }
+fn Term.matches_any_of(self, span: Span) -> Bool {
+  next = @matched.get(@matched.partition_point(own => is_below(own, span))) else return false
+  not is_below(span, next)
+}
 
-  claim result.moved == if order is :as_read { 0 } else { held_up(old terms) }
+fn Term.stops(self, network: Term) -> Bool {
+  @kind is :opaque
+    or (@qualifier != network.qualifier and network.matched.any(span => @matches_any_of(span)))
+}
+
+spec fn networks_in(terms: [Term]) -> [Term] { terms.filter(term => term.kind is :network) }
+spec fn others_in(terms: [Term]) -> [Term] { terms.filter(term => term.kind is not :network) }
+
+// Lists the indexes of the networks.
+spec fn places(terms: [Term]) -> [Int] {
+  last = terms.last() else return []
+  places(terms[..terms.size - 1]) + if last.kind is :network { [terms.size - 1] } else { [] }
+}
+
+// Counts the places that are earlier now than they were.
+spec fn count_earlier(now: [Int], was: [Int]) -> Int {
+  if now.size == 0 or was.size == 0 { return 0 }
+  count_earlier(now[..now.size - 1], was[..was.size - 1])
+    + if now[now.size - 1] < was[was.size - 1] { 1 } else { 0 }
+}
+
+// No network could go any further forward.
+spec fn is_settled(terms: [Term]) -> Bool {
+  every at in 1..terms.size {
+    if terms[at].kind is :network and terms[at - 1].kind is not :network {
+      terms[at - 1].stops(terms[at])
+    }
+  }
+}
+
+proof fn adding_others(front: [Term], others: [Term]) {
+  require every other in others { other.kind is not :network }
+  claim places(front + others) == places(front)
+  claim networks_in(front + others) == networks_in(front)
+  claim others_in(front + others) == others_in(front) + others
+}
+
+pub fn arrange(take terms: List<Term>, order: Order) -> Arranged {
+  claim networks_in(result.terms) == networks_in(old terms)
+  claim others_in(result.terms) == others_in(old terms)
+  claim if order is :as_read { result.terms == old terms } else { is_settled(result.terms) }
+  claim result.moved
+    == if order is :as_read { 0 } else { count_earlier(places(result.terms), places(old terms)) }
 
   if order is :as_read { return Arranged { terms } }
 
-  var networks = List<Term>(), others = List<Term>(), moved = 0
-  for term in take terms {
-    if term.is_network {
-      if not others.is_empty() { moved += 1 }
-      networks.push(term)
-    } else {
-      others.push(term)
+  // `placed` ends with the latest network, and `waiting` has the terms that follow it.
+  var placed = List<Term>(), waiting = List<Term>(), stoppers = List<Term>(), moved = 0
+  for index, term in take terms {
+    invariant every other in waiting { other.kind is not :network }
+    invariant placed.size + waiting.size == index
+    invariant placed.is_empty() or placed[placed.size - 1].kind is :network
+    invariant networks_in(placed) == networks_in((old terms)[..index])
+    invariant others_in(placed) + waiting == others_in((old terms)[..index])
+    invariant is_settled(placed)
+    invariant moved == count_earlier(places(placed), places((old terms)[..index]))
+
+    if term.kind is not :network {
+      waiting.push(term)
+      continue
     }
+
+    if waiting.find_last_where(other => other.stops(term)) is some(at) {
+      proof adding_others(placed, waiting[..at + 1])
+      stoppers.push(waiting[at])
+      placed.extend(waiting[..at + 1])
+      waiting.remove_range(0, at + 1)
+    }
+
+    if not waiting.is_empty() { moved += 1 }
+    placed.push(term)
   }
 
-  Arranged { terms: networks + others, moved }
+  proof adding_others(placed, waiting)
+  Arranged { terms: placed + waiting, moved, stoppers }
 }

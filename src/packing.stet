@@ -7,8 +7,7 @@ const max_record_size = 450
 // What becomes of a term in a record other than that of its `home`.
 pub type Mobility = free | needs_name(home: Text) | stuck(home: Text)
 
-// A network is an `ip4` or an `ip6`.
-pub data Term { text: Text, mobility: Mobility = :free, is_network: Bool }
+pub data Term { text: Text, mobility: Mobility = :free }
 
 pub data Record { name: Text, text: Text }
 
@@ -25,7 +24,7 @@ pub fn Term.of(text: Str, meaning: spf.Meaning, home: Str) -> Term {
     else => :free
   }
 
-  Term { text, mobility, is_network: meaning is :network(_) }
+  Term { text, mobility }
 }
 
 fn Term.text_at(self, name: Str) -> Text {
