@@ -2,6 +2,8 @@
 //
 // The first match wins, so a network passes only the terms from which it can take no result.
 import ./addresses { Family, Span }
+import ./reading { holds }
+import ./receiver { Outcome }
 import ./spf { Qualifier }
 
 pub type Order = as_read | networks_first
@@ -23,12 +25,54 @@ fn is_below(lower: Span, upper: Span) -> Bool {
   if lower.family == upper.family { lower.last < upper.first } else { lower.family is :v4 }
 }
 
+spec fn Term.ascends(self) -> Bool {
+  every later in 0..@matched.size {
+    every earlier in 0..later { is_below(@matched[earlier], @matched[later]) }
+  }
+}
+
+spec fn overlap(one: Span, other: Span) -> Bool {
+  one.family == other.family and one.first <= other.last and other.first <= one.last
+}
+
 fn Term.matches_any_of(self, span: Span) -> Bool {
+  claim if @ascends() {
+    result == any own in @matched { overlap(own, span) }
+  }
+
   next = @matched.get(@matched.partition_point(own => is_below(own, span))) else return false
   not is_below(span, next)
 }
 
+// An address is tried both with an opaque term leaving it undecided, and with one not matching.
+spec data Sender { family: Family, ip: i128, skips_opaque: Bool }
+
+spec fn Term.outcome(self, sender: Sender) -> Outcome? {
+  if @kind is :opaque {
+    return if sender.skips_opaque { none } else { :undecided }
+  }
+
+  is_match = any own in @matched { holds(own, sender.family, sender.ip) }
+  if is_match { :matched(@qualifier) } else { none }
+}
+
+spec fn first_outcome(terms: [Term], sender: Sender) -> Outcome? {
+  last = try terms.last()
+  first_outcome(terms[..terms.size - 1], sender) else last.outcome(sender)
+}
+
+// It makes no difference to anyone which of the two is read first.
+spec fn commute(one: Term, other: Term) -> Bool {
+  every sender: Sender {
+    one.outcome(sender) is none
+      or other.outcome(sender) is none
+      or one.outcome(sender) == other.outcome(sender)
+  }
+}
+
 fn Term.stops(self, network: Term) -> Bool {
+  claim if @ascends() and network.kind is :network and not result { commute(self, network) }
+
   @kind is :opaque
     or (@qualifier != network.qualifier and network.matched.any(span => @matches_any_of(span)))
 }
@@ -65,7 +109,23 @@ proof fn adding_others(front: [Term], others: [Term]) {
   claim others_in(front + others) == others_in(front) + others
 }
 
+proof fn passing(front: [Term], network: Term, passed: [Term], sender: Sender) {
+  claim if (every other in passed { commute(other, network) }) {
+    first_outcome(front + [network] + passed, sender)
+      == (first_outcome(front + passed, sender) else network.outcome(sender))
+  }
+
+  if passed.size > 0 { passing(front, network, passed[..passed.size - 1], sender) }
+}
+
 pub fn arrange(take terms: List<Term>, order: Order) -> Arranged {
+  spec all_ascend = every term in (old terms) { term.ascends() }
+  claim every sender: Sender {
+    if all_ascend {
+      first_outcome(result.terms, sender) == first_outcome(old terms, sender)
+    }
+  }
+
   claim networks_in(result.terms) == networks_in(old terms)
   claim others_in(result.terms) == others_in(old terms)
   claim if order is :as_read { result.terms == old terms } else { is_settled(result.terms) }
@@ -83,6 +143,16 @@ pub fn arrange(take terms: List<Term>, order: Order) -> Arranged {
     invariant networks_in(placed) == networks_in((old terms)[..index])
     invariant others_in(placed) + waiting == others_in((old terms)[..index])
     invariant is_settled(placed)
+    invariant every sender: Sender {
+      if all_ascend {
+        first_outcome(placed + waiting, sender) == first_outcome((old terms)[..index], sender)
+      }
+    }
+
+    invariant if all_ascend {
+      every other in waiting { other.ascends() }
+    }
+
     invariant moved == count_earlier(places(placed), places((old terms)[..index]))
 
     if term.kind is not :network {
@@ -95,6 +165,19 @@ pub fn arrange(take terms: List<Term>, order: Order) -> Arranged {
       stoppers.push(waiting[at])
       placed.extend(waiting[..at + 1])
       waiting.remove_range(0, at + 1)
+    }
+
+    prove if all_ascend {
+      every other in waiting { commute(other, term) }
+    }
+
+    prove every sender: Sender {
+      if all_ascend {
+        first_outcome(placed + [term] + waiting, sender)
+          == (first_outcome(placed + waiting, sender) else term.outcome(sender))
+      }
+    } by {
+      passing(placed, term, waiting, sender)
     }
 
     if not waiting.is_empty() { moved += 1 }
