@@ -115,3 +115,33 @@ test "a damaged file is refused or reported on, and never panics" (position: u16
   gathered = policies.gather(zone, "example.com") catch _ { return }
   expect report.on_policy(gathered, true).lines[0] == "SPF report for example.com"
 }
+
+test "a record at an escaped @ isn't the origin's" with scenarios {
+  input = "$ORIGIN d.test.\n" + each(`\@`, `\064`) + ` TXT "v=spf1 ip4:192.0.2.1 -all"`
+  scenarios.run(main, autostart: false, () => {
+    expect run_command("d.test -", input: input) == CommandResult {
+      exit_code: 1,
+      stdout: "No SPF policy for d.test: d.test has no SPF record in the file.\n",
+    }
+  })
+}
+
+test "an escaped $ begins no directive, and an escaped dot ends no label" with scenarios {
+  lines = [
+    `\$x.d.test. A 192.0.2.1`,
+    `d.test. TXT "v=spf1 include:a.b.test -all"`,
+    `a\.b.test. TXT "v=spf1 ip4:192.0.2.1 -all"`,
+    `a\046b.test. TXT "v=spf1 ip4:192.0.2.1 -all"`,
+  ]
+  scenarios.run(main, autostart: false, () => {
+    expect run_command("d.test - --ip 192.0.2.1", input: lines.join("\n")) == CommandResult {
+      exit_code: 1,
+      stdout: """
+        SPF result for d.test
+          192.0.2.1
+              permerror: no policy to read at d.test -> include:a.b.test
+
+        """,
+    }
+  })
+}
