@@ -1,5 +1,6 @@
 // Writes generated records in the many ways that a zone file allows, and looks each of them up.
 import ./dns
+import ./zone_syntax
 
 table Kind | label: Str | number: Int | value: Str {
   txt      | "TXT"      | 16          | `"v=spf1 " "-all"`
@@ -106,4 +107,75 @@ test "a name gets its own records, or else the nearest wildcard's" (owners: List
     expect zone.look_up(written(labels[..depth]), :texts).texts.keys().first()
       == answering(owners, labels[..depth])
   }
+}
+
+table Symbol | text: Str {
+  letter     | "d"
+  capital    | "D"
+  at         | "@"
+  dollar     | "$"
+  dot        | "."
+  backslash  | `\`
+}
+
+type Form = bare | escaped | numeric
+data Character { symbol: Symbol, form: Form }
+
+// These are short, so that two names often differ only in how they're written.
+type OddLabel = List<Character> where 1 <= it.size <= 3
+type OddName = List<OddLabel> where 1 <= it.size <= 2
+
+// A character is left bare only where it has no special meaning (RFC 1035, section 5.1).
+fn spelled(name: OddName) -> Text {
+  var text = ""
+  for label in name {
+    if not text.is_empty() { text.add(".") }
+    for character in label {
+      is_special = match character.symbol {
+        :letter | :capital => false
+        :at => name.size == 1 and label.size == 1
+        :dollar => text.is_empty()
+        :dot | :backslash => true
+      }
+
+      plain = character.symbol.text
+      text.add(match character.form {
+        :bare if not is_special => "{plain}"
+        :bare | :escaped => "\\{plain}"
+        :numeric => "\\{Int(plain[0]).zero_pad(3)}"
+      })
+    }
+  }
+
+  text
+}
+
+fn labels_of(name: OddName) -> List<Text> {
+  name.map(label => label.map(character => character.symbol.text).join("").lower_ascii())
+}
+
+test "two names in the file are the same just if their labels are" (
+  owner: OddName,
+  other: OddName,
+) {
+  respelled: OddName =
+    owner.map(label => label.map(character => Character { ..character, form: :bare }))
+  asked = each(other, respelled)
+  header = each("{spelled(owner)}.test.", "{spelled(owner)}", "$ORIGIN {spelled(owner)}\n@")
+  target = spelled(asked) + each("", ".test.")
+  zone = dns.parse("$ORIGIN test.\nc CNAME {target}\nm MX 1 {target}\n{header} TXT found")
+  [host] = zone.look_up("m.test", :mail_hosts).mail_hosts.keys() else panic("one mail host")
+  for name in ["c.test", host[..]] {
+    expect zone.look_up(name, :texts).texts.has("found") == (labels_of(asked) == labels_of(owner))
+  }
+
+  // A term has no escapes, so each of its dots ends a label.
+  expect zone.look_up("{labels_of(owner).join(".")}.test", :texts).texts.has("found")
+    == labels_of(owner).all(label => not label.has('.'))
+  expect zone.look_up("test", :texts).texts.is_empty()
+}
+
+test "a record that's written for a domain is found at that domain" (name: OddName) {
+  domain = "{labels_of(name).join(".")}.test"
+  expect dns.parse(zone_syntax.txt_line(domain, "found")).look_up(domain, :texts).texts.has("found")
 }
