@@ -75,6 +75,9 @@
   Records of the obsolete type SPF are skipped, as receivers skip them.
 - A name's own records come before its CNAME, which is followed only if it has none of that kind. A
   and AAAA are one kind.
+- A dot inside a label counts as one byte, and is printed as `\.`. No term can name such a label, nor
+  can the command line, since each of their dots ends a label. In a TXT's text, `\.` is a plain dot.
+  `--flatten` escapes a `$` that begins a record's name.
 - A line that can't be understood stops the run, with its line number. So does a name of more than
   253 bytes, or one of the five record types in the hexadecimal form of RFC 3597.
 - `--keep` compares a term as it was written, apart from case and qualifier. So `mx:r.test` doesn't

@@ -34,18 +34,28 @@ const skipped_types = """
 // Returns the one spelling by which a name is stored and compared.
 pub fn canonical(name: Str) -> Text { name.trim_suffix(".").lower_ascii() }
 
-fn full_name(name: Str, origin: Name?, line: Int) -> Name {
-  if name == "@" {
+// A dot inside a label is stored as this letter. Names are otherwise in lower case, so it can't be
+// mistaken for anything else, and each stored dot ends a label.
+const dot_in_label = "D"
+
+// Returns a stored name as it's to be printed.
+pub fn describe(name: Str) -> Text { name.replace(dot_in_label, `\.`) }
+
+fn stored_spelling(word: Word) -> Text {
+  var bytes = word.text.lower_ascii().into_bytes()
+  for at in word.escaped_dots { bytes[at] = dot_in_label[0] }
+  bytes.into_text() else panic("only ASCII was replaced")
+}
+
+fn full_name(word: Word, origin: Name?, line: Int) -> Name {
+  name = stored_spelling(word)
+  if name == "@" and not word.starts_escaped {
     return origin else fail BadLine { line, message: "@ needs an $ORIGIN line" }
   }
 
-  whole = if origin is some(parent) and not name.ends_with(".") {
-    "{name}.{parent}"
-  } else {
-    "{name}"
-  }
+  whole = if origin is some(parent) and not name.ends_with(".") { "{name}.{parent}" } else { name }
 
-  Name.of(canonical(whole)) else fail BadLine {
+  Name.of(whole.trim_suffix(".")) else fail BadLine {
     line,
     message: "a name is longer than the {max_name_size} bytes that DNS allows",
   }
@@ -94,14 +104,16 @@ fn Records.add(edit self, kind: Str, values: [Word], origin: Name?, line: Int) {
     "MX" => {
       if values is [preference, host] and preference.text.to_u64() is some(0..=65535) {
         // A host of "." says that the domain takes no mail (RFC 7505).
-        if host.text != "." { @mail_hosts.add(full_name(host.text, origin, line)) }
+        if host.text != "." or host.starts_escaped {
+          @mail_hosts.add(full_name(host, origin, line))
+        }
       } else {
         fail BadLine { line, message: "MX needs a preference and a host" }
       }
     }
     "CNAME" => {
       [word] = values else fail BadLine { line, message: "CNAME needs one name" }
-      target = full_name(word.text, origin, line)
+      target = full_name(word, origin, line)
       if @alias is some(earlier) and earlier != target {
         fail BadLine { line, message: "this name already has a different CNAME" }
       }
@@ -131,10 +143,10 @@ pub fn parse(text: Str) -> Zone {
   var zone = Zone { by_name: Map() }, origin: Name? = none, last_name: Name? = none
   for entry in zone_syntax.entries(text) {
     line = entry.line
-    first = entry.words[0].text
-    if first.starts_with("$") {
-      match (first.upper_ascii()[..], entry.words[1..]) {
-        ("$ORIGIN", [name]) => origin = full_name(name.text, origin, line)
+    first = entry.words[0]
+    if first.text.starts_with("$") and not first.starts_escaped {
+      match (first.text.upper_ascii()[..], entry.words[1..]) {
+        ("$ORIGIN", [name]) => origin = full_name(name, origin, line)
         ("$TTL", [_]) => {}
         else => fail BadLine { line, message: "expected $ORIGIN or $TTL, and one value" }
       }

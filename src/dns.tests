@@ -83,3 +83,17 @@ test "a record that can't be understood is refused with its line" {
   expect parse("a.test CNAME b.test\n{mistake}") fails BadLine { line: 2, .. }
   expect parse(" TXT text") fails BadLine { line: 1, .. }
 }
+
+test "an escaped dot takes one byte, and gives its name no parent" {
+  longest = `a\.`.repeat(124) + "tests"
+  _ = parse("{longest} TXT text")
+  expect parse("a{longest} TXT text") fails BadLine { line: 1, .. }
+  expect texts("*.test TXT any\n" + `a\.b.test TXT own`, "b.test") == ["any"]
+  expect texts("b.test TXT own\n" + `*\.b.test TXT any`, "a.b.test").is_empty()
+}
+
+test "other escapes stand for their characters, even before an escaped dot" {
+  expect texts(each(`\*`, `\042`, `\A`, `\065`) + ".test TXT text", "a.test") == ["text"]
+  hosts = parse(`a.test MX 1 \255\.\195\169\0461.test`).look_up("a.test", :mail_hosts).mail_hosts
+  expect hosts.map(host => describe(host)) == ["\u{fffd}\\.\u{e9}\\.1.test"]
+}

@@ -177,7 +177,7 @@ fn new_zone_file(zone: Zone, gathered: [Policy], keep: [Text], order: Order) -> 
 
   // A TXT could only take the CNAME's place, and all else that came by the CNAME would be lost.
   if zone.first_alias(gathered[0].domain, :texts) is some(target) {
-    fail Refusal { reason: "it's a CNAME for {target}" }
+    fail Refusal { reason: "it's a CNAME for {dns.describe(target)}" }
   }
 
   planned = plan(zone, gathered, inlined.terms, order)

@@ -612,3 +612,17 @@ test "IPv4-mapped addresses, which no sender has, hold no network back" with sce
     "d.test. TXT \"v=spf1 {network} -ip4:198.51.100.1 -include:s.test\"",
   ])
 }
+
+test "a name is printed with the escapes that it needs" with scenarios {
+  terms = "include:b.test include:b.test a"
+  lines: List<Text> = [`d.test CNAME E\.f.test`, "e\\046f.test {terms}", "\\$x.test {terms}", five]
+  expect_refusal("", lines, `it's a CNAME for e\.f.test`)
+  expect_run("$x.test - --flatten", lines, CommandResult {
+    stdout: """
+      ; 11 lookups before, 6 after
+      ; replaced include:b.test (5 lookups) by 3 networks
+      \\$x.test. TXT "v=spf1 ip4:198.51.100.1 ip4:198.51.100.2/31 ip4:198.51.100.4 include:b.test a"
+
+      """,
+  })
+}

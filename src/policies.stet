@@ -82,7 +82,7 @@ pub fn has_unsupported(gathered: [Policy]) -> Bool {
 }
 
 fn describe(problem: dns.AliasLoop) -> Text {
-  "its CNAME records form a loop: {problem.names.join(" -> ")}"
+  "its CNAME records form a loop: {problem.names.map(name => dns.describe(name)).join(" -> ")}"
 }
 
 fn find_record(zone: Zone, domain: Str) -> Text {
@@ -115,7 +115,7 @@ fn HostLookup.ask(
 }
 
 fn HostLookup.miss(edit self, name: Str, wanted: Str, edit notes: List<Text>) {
-  message = "{name} has no {wanted} in the file"
+  message = "{dns.describe(name)} has no {wanted} in the file"
   @missing.push(message)
   notes.push(message)
 }

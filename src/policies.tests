@@ -76,3 +76,11 @@ test "an mx with more than ten hosts gets a warning" {
   expect networks(policy.steps[0]).size == host_count
   expect policy.warnings.size == host_count - 10
 }
+
+test "a dot inside a label is shown with its backslash" {
+  policy = policies_of(["a.test mx", `a.test MX 1 M\046D.test`, `m\.d.test CNAME m\.d.test`])[0]
+  expect warnings(policy) == [
+    `mx: its CNAME records form a loop: m\.d.test -> m\.d.test`,
+    `mx: m\.d.test has no A or AAAA record in the file`,
+  ]
+}

@@ -3,7 +3,9 @@
 import scan
 
 pub data BadLine { line: Int, message: Text }
-pub data Word { text: Text, is_quoted: Bool }
+
+// `text` has each escape replaced by its character, and `escaped_dots` are offsets in it.
+pub data Word { text: Text, is_quoted: Bool, starts_escaped: Bool, escaped_dots: List<Size> }
 
 // A record or a directive. An indented record has the same name as the one before it.
 pub data Entry { line: Int, is_indented: Bool, words: List<Word> }
@@ -28,17 +30,36 @@ fn read_escape(edit input: scan.Scanner, edit bytes: List<u8>, line: Int) {
   }
 }
 
+// A byte that isn't UTF-8 takes more room as text, which moves all that follows it.
+fn offsets_in_text(bytes: [u8], offsets: [Size]) -> List<Size> {
+  var moved = List<Size>(), previous = 0
+  for offset in offsets {
+    moved.push((moved.last() else 0) + bytes[previous..offset].utf8_lossy().size)
+    previous = offset
+  }
+
+  moved
+}
+
 fn read_word(edit input: scan.Scanner, line: Int) -> Word {
   is_quoted = input.eat("\"")
-  var bytes = List<u8>()
+  starts_escaped = input.rest.starts_with("\\")
+  var bytes = List<u8>(), dots = List<Size>()
   loop {
     bytes.extend(input.eat_until_one_of(if is_quoted { quote_ends } else { word_ends }))
     if not input.eat("\\") { break }
+    at = bytes.size
     read_escape(edit input, edit bytes, line)
+    if bytes[at] == '.' { dots.push(at) }
   }
 
   if is_quoted and not input.eat("\"") { fail BadLine { line, message: "a quote isn't closed" } }
-  Word { text: bytes.utf8_lossy(), is_quoted }
+  Word {
+    text: bytes.utf8_lossy(),
+    is_quoted,
+    starts_escaped,
+    escaped_dots: offsets_in_text(bytes, dots),
+  }
 }
 
 // Adds a line's words to `words`, and keeps track of whether a parenthesis is open.
@@ -93,5 +114,8 @@ fn escape(bytes: [u8], special: AsciiSet) -> Text {
 // The name and the text must be printable ASCII. A string's size is counted before it's escaped.
 pub fn txt_line(name: Str, text: Str) -> Text {
   strings = text.bytes.chunks(max_string_size).map(part => "\"{escape(part, quote_ends)}\"")
-  "{escape(name, word_ends)}. TXT {strings.join(" ")}"
+
+  // A line that begins with a bare $ is a directive.
+  lead = if name.starts_with("$") { "\\" } else { "" }
+  "{lead}{escape(name, word_ends)}. TXT {strings.join(" ")}"
 }
