@@ -144,3 +144,38 @@ test "a macro in a modifier is reported as unsupported, and leaves the results a
           macros are unsupported, but this modifier changes no result
     """)
 }
+
+test "a range of only IPv4-mapped addresses isn't listed" {
+  lines = ["d.test -ip6:::fffe:0:0/96 ip6:::fffe:0:0/95 -all"]
+  expect report_on(lines).text() == """
+    SPF report for d.test
+      Reading the whole policy takes 0 lookups. A receiver allows 10.
+      No address runs out of lookups.
+
+    Expanded policy (lookups are numbered, with ! past the budget)
+          d.test
+            -ip6:::fffe:0:0/96
+            ip6:::fffe:0:0/95
+            -all
+
+    Addresses that get an answer within the budget
+      every IPv4 address
+      every IPv6 address that isn't in another range of this report (2 ranges)
+          fail after 0 lookups, by d.test -> -all
+      ::fffe:0:0/96
+          fail after 0 lookups, by d.test
+    """
+  expect not report_on(lines, is_full: true).text().contains("pass after")
+}
+
+test "a range of only IPv4-mapped addresses has no part in the summary or the status" {
+  // These hold every IPv6 address but the mapped ones.
+  all_v6 = Family.v6.everything()
+  mapped = Span.around(addr.parse("::ffff:0:0") else panic("an address"), 96)
+  others = Span { ..all_v6, last: mapped.first - 1 }.networks()
+    + Span { ..all_v6, first: mapped.last + 1 }.networks()
+  terms = others.map(network => "ip6:{network.describe()} ").join("")
+  report = report_on(["d.test ip4:0.0.0.0/0 {terms}{each("a ", "ptr ").repeat(11)}all"[..]])
+  expect report.lines[2] == "  No address runs out of lookups."
+  expect report.status == :sound and not report.text().contains("uthorized senders")
+}
