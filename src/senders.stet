@@ -1,5 +1,5 @@
 // Sorts every sending address into groups that fare the same way, for the same reason.
-import ./addresses { Family, Span }
+import ./addresses { Family, Span, is_mapped_address }
 import ./policies { Policy, Position, lookup_budget }
 import ./promises
 import ./reading { Answer, Place, holds }
@@ -213,6 +213,13 @@ pub fn everyone(gathered: [Policy]) -> List<Part> {
   fates(gathered, Family.v4.everything()) + fates(gathered, Family.v6.everything())
 }
 
+// The group has a range, and each of its ranges begins or ends with some sender's address.
+spec fn Group.is_about_senders(self) -> Bool {
+  @spans.size > 0 and every span in @spans {
+    not (is_mapped_address(span.family, span.first) and is_mapped_address(span.family, span.last))
+  }
+}
+
 // The groups are in order of how many lookups they take, with those that pass first.
 pub fn groups(gathered: [Policy], parts: [Part]) -> List<Group> {
   proved require cover_everyone(gathered, parts)
@@ -230,6 +237,8 @@ pub fn groups(gathered: [Policy], parts: [Part]) -> List<Group> {
       }
     }
   }
+
+  claim every group in result { group.is_about_senders() }
 
   var by_fate = Map<Fate, List<Span>>()
   for index, part in parts {
