@@ -70,7 +70,8 @@
   were shown, though entering the loop elsewhere may take another number.
 - A sender with an IPv4-mapped address is an IPv4 sender, so `--ip` checks it as one, and it's to be
   looked for among the IPv4 ranges, even if a wider IPv6 range spans it. An `ip6` term or an AAAA
-  record that gives only such addresses matches nobody, and gets a warning.
+  record that gives only such addresses matches nobody, and gets a warning. A range of only such
+  addresses isn't listed, even with `--full`, and has no part in any count or in the exit code.
 - A record that's in the file twice counts once, even if a TXT is cut into strings differently.
   Records of the obsolete type SPF are skipped, as receivers skip them.
 - A name's own records come before its CNAME, which is followed only if it has none of that kind. A

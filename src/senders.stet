@@ -213,15 +213,8 @@ pub fn everyone(gathered: [Policy]) -> List<Part> {
   fates(gathered, Family.v4.everything()) + fates(gathered, Family.v6.everything())
 }
 
-// The group has a range, and each of its ranges begins or ends with some sender's address.
-spec fn Group.is_about_senders(self) -> Bool {
-  @spans.size > 0 and every span in @spans {
-    not (is_mapped_address(span.family, span.first) and is_mapped_address(span.family, span.last))
-  }
-}
-
 // The groups are in order of how many lookups they take, with those that pass first.
-pub fn groups(gathered: [Policy], parts: [Part]) -> List<Group> {
+fn groups_of_addresses(gathered: [Policy], parts: [Part]) -> List<Group> {
   proved require cover_everyone(gathered, parts)
   claim every family: Family {
     every ip: i128 {
@@ -237,8 +230,6 @@ pub fn groups(gathered: [Policy], parts: [Part]) -> List<Group> {
       }
     }
   }
-
-  claim every group in result { group.is_about_senders() }
 
   var by_fate = Map<Fate, List<Span>>()
   for index, part in parts {
@@ -272,4 +263,64 @@ pub fn groups(gathered: [Policy], parts: [Part]) -> List<Group> {
     meant = group.fate.what_if else group.fate.verdict
     (group.fate.verdict.lookups, meant.lookups, meant.outcome is not :matched(:pass))
   })
+}
+
+// The group has a range, and each of its ranges begins or ends with some sender's address.
+spec fn Group.is_about_senders(self) -> Bool {
+  @spans.size > 0 and every span in @spans {
+    not (is_mapped_address(span.family, span.first) and is_mapped_address(span.family, span.last))
+  }
+}
+
+fn without_mapped(spans: [Span]) -> List<Span> {
+  claim every span in result { not span.is_mapped() }
+  claim every family: Family {
+    every ip: i128 {
+      times_listed(result, family, ip) <= times_listed(spans, family, ip)
+        and (is_mapped_address(family, ip)
+          or times_listed(result, family, ip) == times_listed(spans, family, ip))
+    }
+  }
+
+  spans.filter(span => not span.is_mapped())
+}
+
+// Leaves out the ranges of only IPv4-mapped addresses, whose senders are among the IPv4 ones. That
+// waits until the ranges are joined, so that a wider one isn't cut in two.
+pub fn groups(gathered: [Policy], parts: [Part]) -> List<Group> {
+  proved require cover_everyone(gathered, parts)
+  claim every family: Family {
+    every ip: i128 {
+      times = result.sum(group => times_listed(group.spans, family, ip))
+      (times == if is_address(family, ip) { 1 } else { 0 })
+        or (times == 0 and is_mapped_address(family, ip))
+    }
+  }
+
+  claim every group in result {
+    every family: Family {
+      every ip: i128 {
+        if times_listed(group.spans, family, ip) > 0 { group.fate.suits(gathered, family, ip) }
+      }
+    }
+  }
+
+  claim every group in result { group.is_about_senders() }
+
+  var kept = List<Group>()
+  found = groups_of_addresses(gathered, parts)
+  for index, whole in found {
+    invariant every family: Family {
+      every ip: i128 {
+        now = kept.sum(group => times_listed(group.spans, family, ip))
+        was = found[..index].sum(group => times_listed(group.spans, family, ip))
+        now == was or (0 <= now < was and is_mapped_address(family, ip))
+      }
+    }
+
+    spans = without_mapped(whole.spans)
+    if not spans.is_empty() { kept.push(Group { fate: whole.fate, spans }) }
+  }
+
+  kept
 }
