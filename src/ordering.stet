@@ -44,14 +44,11 @@ fn Term.matches_any_of(self, span: Span) -> Bool {
   not is_below(span, next)
 }
 
-// An address is tried both with an opaque term leaving it undecided, and with one not matching.
-spec data Sender { family: Family, ip: i128, skips_opaque: Bool }
+// `opaque_outcomes` has what the opaque terms give this sender, by source, which may be anything.
+spec data Sender { family: Family, ip: i128, opaque_outcomes: Map<Size, Outcome> }
 
 spec fn Term.outcome(self, sender: Sender) -> Outcome? {
-  if @kind is :opaque {
-    return if sender.skips_opaque { none } else { :undecided }
-  }
-
+  if @kind is :opaque { return sender.opaque_outcomes.get(@source) }
   is_match = any own in @matched { holds(own, sender.family, sender.ip) }
   if is_match { :matched(@qualifier) } else { none }
 }
