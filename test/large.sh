@@ -98,3 +98,17 @@ hundred_includes 128 2 | expect_report 1 'it would still take' --flatten --netwo
 # Six includes and four redirects are left, and all the networks pass the include that is kept.
 hundred_includes 256 1 |
   expect_report 0 '; moved 94 networks forward' --flatten --networks-first --keep include:p100.test
+
+# 10 of 20 networks stay behind terms that turn down 3,000 hosts, and 3,000 more hosts are unsaved.
+awk 'BEGIN {
+  printf "p0.test TXT \"v=spf1 mx:unsaved.test"
+  for (i = 0; i < 10; i++) printf " -mx"
+  for (i = 0; i < 20; i++) printf " ip4:10.0.0.%d", i
+  print " -all\""
+  for (i = 0; i < 3000; i++) {
+    printf "p0.test MX 10 m%d.test\nunsaved.test MX 10 u%d.test\n", i, i
+    printf "m%d.test A 10.0.%d.%d\n", i, i / 100, i % 100 * 2 + 10
+  }
+}' | expect_report 0 '; a network stays behind -mx' --flatten --networks-first
+grep -qF '; moved 10 networks forward' out || { echo "expected 10 networks to move"; exit 1; }
+[ "$(grep -c '^; warning: ' out)" = 3000 ] || { echo "expected 3,000 warnings"; exit 1; }
