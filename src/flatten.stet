@@ -36,7 +36,7 @@ data Plan {
 fn networks_of(gathered: [Policy], term: inlining.Term, order: Order) -> List<Span>? {
   match term.step.action {
     :network(network) => [network]
-    :no_effect => []
+    :modifier | :mapped_network => []
     :hosts(_) | :include(_) => {
       if term.is_kept and order is :as_read { return none }
       if matches.leads_to_unsupported(gathered, term.step) { return none }
@@ -81,7 +81,12 @@ fn new_terms(
         made.push(ordering.Term { source, kind: :network, qualifier, matched: network })
       }
     } else {
-      kind: ordering.Kind = if term.meaning is :network(_) { :network } else { :lookup }
+      kind: ordering.Kind = if term.step.action is :network(_) | :mapped_network {
+        :network
+      } else {
+        :lookup
+      }
+
       made.push(ordering.Term { source, kind, qualifier, matched })
     }
   }
@@ -90,10 +95,8 @@ fn new_terms(
 }
 
 fn spell_out(term: ordering.Term, source: inlining.Term) -> packing.Term {
-  is_copied = term.kind is :network and source.meaning is not :network(_)
-  if not is_copied {
-    return packing.Term.of(source.step.text, source.meaning, source.domain)
-  }
+  is_copied = term.kind is :network and source.step.action is not :network(_) | :mapped_network
+  if not is_copied { return packing.Term.of(source.step, source.domain) }
 
   network = term.matched[0]
   mechanism = if network.family is :v4 { "ip4" } else { "ip6" }

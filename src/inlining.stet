@@ -3,7 +3,7 @@ import ./policies { Policy, Step }
 import ./spf
 
 // `domain` is the one whose record has the term.
-pub data Term { step: Step, meaning: spf.Meaning, domain: Text, is_kept: Bool }
+pub data Term { step: Step, domain: Text, is_kept: Bool }
 
 pub data Inlined {
   terms: List<Term> = [],      // in the order of reading
@@ -21,20 +21,17 @@ pub fn inline_redirects(gathered: [Policy], keep: [Text]) -> Inlined {
   var inlined = Inlined {}, next: Size? = 0
   while next.take() is some(number) {
     policy = gathered[number]
-    record = spf.parse(policy.record)
-    for index, term in record.terms {
-      step = policy.steps[index]
-      is_kept = keep.any(wanted => names(wanted, term.text))
+    for step in policy.steps {
+      is_kept = keep.any(wanted => names(wanted, step.text))
       if step.action is :redirect(target) and not is_kept {
-        inlined.redirects.push(term.text)
+        inlined.redirects.push(step.text)
         next = target
-      } else if term.meaning is not :other_modifier {
-        inlined.terms.push(Term { step, meaning: term.meaning, domain: policy.domain, is_kept })
+      } else if step.action is not :modifier {
+        inlined.terms.push(Term { step, domain: policy.domain, is_kept })
       }
     }
 
-    left_out = record.terms.filter(term => term.meaning is :other_modifier) + record.unread
-    inlined.left_out.append(left_out.sorted_by(term => term.written_at).map(term => term.text))
+    inlined.left_out.extend(policy.idle)
   }
 
   inlined

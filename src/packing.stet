@@ -1,5 +1,6 @@
 // Packs terms into as many records as they need, each of which redirects to the next.
 import ./dns { Zone }
+import ./policies { Step }
 import ./spf
 
 const max_record_size = 450
@@ -17,9 +18,10 @@ pub data Packed { records: List<Record> = [], stranded: Text? = none }
 // No record can hold this term along with what has to follow it.
 pub data TooLong { term: Text }
 
-pub fn Term.of(text: Str, meaning: spf.Meaning, home: Str) -> Term {
-  mobility: Mobility = match meaning {
-    :a(hosts) | :mx(hosts) if hosts.domain is none => :needs_name(home)
+pub fn Term.of(step: Step, home: Str) -> Term {
+  text = step.text
+  mobility: Mobility = match step.action {
+    :hosts(found) if found.is_nameless => :needs_name(home)
     :unsupported(_) if spf.is_nameless_ptr(text) or spf.has_domain_macro(text) => :stuck(home)
     else => :free
   }

@@ -1,8 +1,10 @@
+import ./fixtures
+
 // Returns a term of this many bytes.
 fn filler(size: Int) -> Text { "exists:{"x".repeat(size - 7)}" }
 
 fn terms_of(home: Str, written: Str) -> List<Term> {
-  spf.parse("v=spf1 {written}").terms.map(term => Term.of(term.text, term.meaning, home))
+  fixtures.policies_of(["{home} {written}"[..]])[0].steps.map(step => Term.of(step, home))
 }
 
 fn packed(terms: [Term]) -> Packed { pack(dns.parse(""), "d.test", terms) }

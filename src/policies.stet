@@ -6,6 +6,7 @@ import ./spf { Qualifier }
 
 // What DNS says about an `a` or `mx` term. Only `networks` has a part in any result.
 pub data HostLookup {
+  is_nameless: Bool = false,  // the term has no name, and so is about its policy's domain
   networks: List<Span> = [],
   empty_for: List<Family> = [],  // the senders for whom the term's own name has nothing
   has_many_hosts: Bool = false,  // more than an mx may have
@@ -23,7 +24,8 @@ pub type Action =
   | broken(reason: Text)  // an include or a redirect that has no policy to go to
   | unsupported(feature: Text)
   | invalid(reason: Text)
-  | no_effect  // a modifier such as exp=, or a network that no sender can be in
+  | modifier        // such as exp=, which never changes a result
+  | mapped_network  // an ip6 that no sender can be in
 
 pub data Step { text: Text, qualifier: Qualifier, action: Action }
 pub data Position { policy: Size, step: Size }
@@ -36,6 +38,7 @@ pub data Policy {
   record: Text = "",  // as it's published
   steps: List<Step> = [],
   unread: List<spf.Term> = [],
+  idle: List<Text> = [],        // its modifiers and unread terms, as they're written
   first_invalid: Text? = none,  // of all its terms, in the order that they're written
   warnings: List<Warning> = [],
   reached_by: Position? = none,  // the last step of the shortest chain that leads here
@@ -52,7 +55,7 @@ const max_mail_hosts = 10
 pub fn Action.costs_lookup(self) -> Bool {
   match self {
     :hosts(_) | :include(_) | :redirect(_) | :broken(_) | :unsupported(_) => true
-    :all | :network(_) | :invalid(_) | :no_effect => false
+    :all | :network(_) | :invalid(_) | :modifier | :mapped_network => false
   }
 }
 
@@ -130,7 +133,7 @@ fn can_match(network: Span, edit notes: List<Text>) -> Bool {
 }
 
 fn look_up_a(zone: Zone, name: Str, hosts: spf.Hosts, edit notes: List<Text>) -> HostLookup {
-  var lookup = HostLookup {}
+  var lookup = HostLookup { is_nameless: hosts.domain is none }
   found = lookup.ask(zone, name, :addresses, edit notes).addresses
   if found.is_empty() { lookup.miss(name, "A or AAAA record", edit notes) }
   networks = found.map(address => {
@@ -144,7 +147,7 @@ fn look_up_a(zone: Zone, name: Str, hosts: spf.Hosts, edit notes: List<Text>) ->
 }
 
 fn look_up_mx(zone: Zone, name: Str, hosts: spf.Hosts, edit notes: List<Text>) -> HostLookup {
-  var lookup = HostLookup {}
+  var lookup = HostLookup { is_nameless: hosts.domain is none }
   found = lookup.ask(zone, name, :mail_hosts, edit notes).mail_hosts
   if found.is_empty() {
     lookup.empty_for = Family.all
@@ -212,14 +215,14 @@ fn Search.action_of(
   own_domain = @found[at.policy].domain
   match meaning {
     :all => :all
-    :network(span) => if can_match(span, edit notes) { :network(span) } else { :no_effect }
+    :network(span) => if can_match(span, edit notes) { :network(span) } else { :mapped_network }
     :a(hosts) => :hosts(look_up_a(zone, hosts.domain else own_domain, hosts, edit notes))
     :mx(hosts) => :hosts(look_up_mx(zone, hosts.domain else own_domain, hosts, edit notes))
     :include(domain) | :redirect(domain) => {
       target = @number_of(zone, domain, at) catch missing { return :broken(missing.reason) }
       if meaning is :include(_) { :include(target) } else { :redirect(target) }
     }
-    :other_modifier => :no_effect
+    :other_modifier => :modifier
     :unsupported(feature) => :unsupported(feature)
     :invalid(reason) => :invalid(reason)
   }
@@ -250,6 +253,7 @@ fn Search.fill_in(edit self, zone: Zone, number: Size) {
   @found[number].warnings.append(unread_terms.map(term => unread_warning(zone, term)))
   @found[number].warnings.append(modifier_warnings(record))
   @found[number].first_invalid = record.first_invalid
+  @found[number].idle = record.idle_terms()
   @found[number].unread = record.unread
 }
 

@@ -202,7 +202,7 @@ fn read_policy(
       :broken(_) => :broken
       :invalid(_) => :invalid
       :unsupported(_) if not query.rules.skips_unsupported => :undecided
-      :unsupported(_) | :no_effect => continue
+      :unsupported(_) | :modifier | :mapped_network => continue
     }
 
     return Verdict { outcome, lookups, chain: [here] }

@@ -31,6 +31,12 @@ pub data Term { text: Text, qualifier: Qualifier, meaning: Meaning, written_at: 
 // `first_invalid` goes by the order in which they're written.
 pub data Record { terms: List<Term>, unread: List<Term>, first_invalid: Text? }
 
+// Returns the terms that have no part in any result, in the order that they're written.
+pub fn Record.idle_terms(self) -> List<Text> {
+  idle = @terms.filter(term => term.meaning is :other_modifier) + @unread
+  idle.sorted_by(term => term.written_at).map(term => term.text)
+}
+
 // Ends the parsing of a term that can't be followed.
 type Unusable = unsupported(Text) | invalid(Text)
 
