@@ -4,6 +4,7 @@ import printf
 import ./addresses { Span }
 import ./dns { Zone }
 import ./expansion
+import ./flat_terms { Term }
 import ./inlining { Inlined }
 import ./loops
 import ./matches { max_lookups }
@@ -13,7 +14,6 @@ import ./policies { Policy, lookup_budget }
 import ./problems
 import ./rehearsal
 import ./report { Report }
-import ./spf
 import ./zone_syntax
 
 // A value of --keep that names no term.
@@ -21,8 +21,11 @@ pub data UnknownTerm { wanted: Text }
 
 data Refusal { reason: Text }
 
-// `at` is the term's index among the inlined terms.
-data Replacement { at: Size, lookups: Int, network_count: Int }
+// A term that may be replaced, with what it costs and the networks that it matches.
+data Candidate { term: read Term, lookups: Int, networks: [Span] }
+
+// `copies` are the ip4 and ip6 terms that take the place of `term`.
+data Replacement { term: read Term, lookups: Int, copies: List<Term> }
 
 data Plan {
   replacements: List<Replacement>,
@@ -32,98 +35,67 @@ data Plan {
   stoppers: List<Text>,  // the terms that a network stays behind, as they're written
 }
 
-// Returns the networks that a term matches, if they're known and might be needed.
-fn networks_of(gathered: [Policy], term: inlining.Term, order: Order) -> List<Span>? {
-  match term.step.action {
-    :network(network) => [network]
-    :modifier | :mapped_network => []
-    :hosts(_) | :include(_) => {
-      if term.is_kept and order is :as_read { return none }
-      if matches.leads_to_unsupported(gathered, term.step) { return none }
-      matches.networks(gathered, term.step)
-    }
-    :all | :redirect(_) | :broken(_) | :unsupported(_) | :invalid(_) => none
+// Tracing can be slow, and a kept term's networks matter only if other networks might pass it.
+fn trace_terms(edit terms: [Term], gathered: [Policy], order: Order) {
+  for edit term in terms {
+    if not term.is_kept or order is :networks_first { term.trace(gathered) }
   }
 }
 
 // Returns all that may be replaced, in the order that it would be. The sort is stable.
-fn candidates(
-  gathered: [Policy],
-  terms: [inlining.Term],
-  networks: [List<Span>?],
-) -> List<Replacement> {
-  var found = List<Replacement>()
-  for at, term in terms {
-    if term.is_kept or not term.step.action.costs_lookup() { continue }
-    network_count = networks[at]?.size else continue
-    found.push(Replacement { at, lookups: matches.lookups(gathered, term.step), network_count })
+fn candidates(gathered: [Policy], terms: [Term]) -> List<Candidate> {
+  var found = List<Candidate>()
+  for term in terms {
+    if term.kind is :traced(networks) and not term.is_kept {
+      found.push(Candidate {
+        term,
+        lookups: matches.lookups(gathered, term.step(gathered)),
+        networks,
+      })
+    }
   }
 
-  found.sort_by(replacement => (-replacement.lookups, replacement.network_count))
+  found.sort_by(candidate => (-candidate.lookups, candidate.networks.size))
   found
 }
 
-fn new_terms(
-  terms: [inlining.Term],
-  networks: [List<Span>?],
-  replacements: [Replacement],
-) -> List<ordering.Term> {
-  var made = List<ordering.Term>()
-  for source, term in terms {
-    qualifier = term.step.qualifier
-    some(matched) = networks[source] else {
-      made.push(ordering.Term { source, kind: :opaque, qualifier, matched: [] })
-      continue
-    }
+fn Candidate.replacement(self) -> Replacement {
+  copies = @networks.map(network => @term.copied_network(network))
+  Replacement { term: @term, lookups: @lookups, copies }
+}
 
-    if replacements.any(replacement => replacement.at == source) {
-      for network in matched.chunks(1) {
-        made.push(ordering.Term { source, kind: :network, qualifier, matched: network })
-      }
+fn new_terms(terms: [Term], replacements: [Replacement]) -> List<read Term> {
+  var made = List<read Term>()
+  for term in terms {
+    if replacements.first_where(one => one.term.source == term.source) is some(replacement) {
+      for network in replacement.copies { made.push(network) }
     } else {
-      kind: ordering.Kind = if term.step.action is :network(_) | :mapped_network {
-        :network
-      } else {
-        :lookup
-      }
-
-      made.push(ordering.Term { source, kind, qualifier, matched })
+      made.push(term)
     }
   }
 
   made
 }
 
-fn spell_out(term: ordering.Term, source: inlining.Term) -> packing.Term {
-  is_copied = term.kind is :network and source.step.action is not :network(_) | :mapped_network
-  if not is_copied { return packing.Term.of(source.step, source.domain) }
-
-  network = term.matched[0]
-  mechanism = if network.family is :v4 { "ip4" } else { "ip6" }
-  packing.Term { text: "{spf.cut_sign(source.step.text).0}{mechanism}:{network.describe()}" }
-}
-
 // Makes the first `count` replacements, for the least count that fits. One more may add redirects
 // that cost more than it saves, so each count is tried in turn.
-fn plan(zone: Zone, gathered: [Policy], terms: [inlining.Term], order: Order) -> Plan {
-  networks = terms.map(term => networks_of(gathered, term, order))
-  ranked = candidates(gathered, terms, networks)
-  unreplaced = terms.sum(term => matches.lookups(gathered, term.step))
-  var reason = ""
+fn plan(zone: Zone, gathered: [Policy], terms: [Term], order: Order) -> Plan {
+  ranked = candidates(gathered, terms)
+  unreplaced = terms.sum(term => matches.lookups(gathered, term.step(gathered)))
+  var replacements = List<Replacement>(), reason = ""
   for count in 0..=ranked.size {
-    replacements = ranked[..count]
+    if count > 0 { replacements.push(ranked[count - 1].replacement()) }
     left = unreplaced - replacements.sum(replacement => replacement.lookups)
     if left > lookup_budget and count < ranked.size { continue }
-    arranged = ordering.arrange(new_terms(terms, networks, replacements), order)
-    written = arranged.terms.map(term => spell_out(term, terms[term.source]))
-    packed = packing.pack(zone, gathered[0].domain, written) catch long {
+    arranged = ordering.arrange(new_terms(terms, replacements), order)
+    packed = packing.pack(zone, gathered[0].domain, arranged.terms) catch long {
       reason = "{long.term} is too long for a record"
       continue
     }
 
     lookups = left + packed.records.size - 1
     if lookups <= lookup_budget {
-      stoppers = arranged.stoppers.map(term => terms[term.source].step.text)
+      stoppers = arranged.stoppers.map(term => term.text)
       return Plan { replacements, packed, lookups, moved: arranged.moved, stoppers }
     }
 
@@ -137,10 +109,10 @@ fn lookups_text(count: Int) -> Text { count.with_noun("lookup", "lookups") }
 fn networks_text(count: Int) -> Text { count.with_noun("network", "networks") }
 
 // A mail host's name may have a line break, which would end its comment.
-fn Plan.warnings(self, gathered: [Policy], terms: [inlining.Term]) -> List<Text> {
+fn Plan.warnings(self, gathered: [Policy]) -> List<Text> {
   var lines = Set<Text>()
   for made in @replacements {
-    for message in matches.missing(gathered, terms[made.at].step) {
+    for message in matches.missing(gathered, made.term.step(gathered)) {
       lines.add("; warning: {printf.replace_control_chars(message)}")
     }
   }
@@ -152,13 +124,13 @@ fn Plan.lines(self, gathered: [Policy], inlined: Inlined, lookups_before: Int) -
   ["; {lookups_text(lookups_before)} before, {@lookups} after"]
     + inlined.redirects.map(redirect => "; replaced {redirect} by its terms")
     + @replacements.map(made => {
-      networks = networks_text(made.network_count)
-      "; replaced {inlined.terms[made.at].step.text} ({lookups_text(made.lookups)}) by {networks}"
+      networks = networks_text(made.copies.size)
+      "; replaced {made.term.text} ({lookups_text(made.lookups)}) by {networks}"
     })
     + (if @moved > 0 { ["; moved {networks_text(@moved)} forward"] } else { [] })
     + @stoppers.map(term => "; a network stays behind {term}")
     + inlined.left_out.map(term => "; left out {term}")
-    + @warnings(gathered, inlined.terms)
+    + @warnings(gathered)
     + @packed.records.map(record => zone_syntax.txt_line(record.name, record.text))
 }
 
@@ -167,9 +139,9 @@ fn new_zone_file(zone: Zone, gathered: [Policy], keep: [Text], order: Order) -> 
     fail Refusal { reason: "it has a loop, a broken include or an invalid term" }
   }
 
-  inlined = inlining.inline_redirects(gathered, keep)
+  var inlined = inlining.inline_redirects(gathered, keep)
   for wanted in keep {
-    is_named = inlined.terms.any(term => inlining.names(wanted, term.step.text))
+    is_named = inlined.terms.any(term => inlining.names(wanted, term.text))
     if not is_named { fail UnknownTerm { wanted } }
   }
 
@@ -183,6 +155,7 @@ fn new_zone_file(zone: Zone, gathered: [Policy], keep: [Text], order: Order) -> 
     fail Refusal { reason: "it's a CNAME for {dns.describe(target)}" }
   }
 
+  trace_terms(edit inlined.terms, gathered, order)
   planned = plan(zone, gathered, inlined.terms, order)
   if planned.packed.stranded is some(term) { fail Refusal { reason: "{term} would have to move" } }
 

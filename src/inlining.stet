@@ -1,9 +1,7 @@
 // Makes one list of a domain's terms, with each redirect replaced by the terms of its target.
-import ./policies { Policy, Step }
+import ./flat_terms { Term }
+import ./policies { Policy, Position }
 import ./spf
-
-// `domain` is the one whose record has the term.
-pub data Term { step: Step, domain: Text, is_kept: Bool }
 
 pub data Inlined {
   terms: List<Term> = [],      // in the order of reading
@@ -21,13 +19,13 @@ pub fn inline_redirects(gathered: [Policy], keep: [Text]) -> Inlined {
   var inlined = Inlined {}, next: Size? = 0
   while next.take() is some(number) {
     policy = gathered[number]
-    for step in policy.steps {
+    for index, step in policy.steps {
       is_kept = keep.any(wanted => names(wanted, step.text))
       if step.action is :redirect(target) and not is_kept {
         inlined.redirects.push(step.text)
         next = target
       } else if step.action is not :modifier {
-        inlined.terms.push(Term { step, domain: policy.domain, is_kept })
+        inlined.terms.push(Term.of(gathered, Position { policy: number, step: index }, is_kept))
       }
     }
 

@@ -2,32 +2,29 @@
 //
 // The first match wins, so a network passes only the terms from which it can take no result.
 import ./addresses { Family, Span }
+import ./flat_terms { Term }
+import ./policies { Position }
 import ./reading { holds }
 import ./receiver { Outcome }
-import ./spf { Qualifier }
 
 pub type Order = as_read | networks_first
 
-pub type Kind =
-  | network  // an ip4 or an ip6
-  | lookup   // an a, an mx or an include whose networks are known
-  | opaque   // any other term, which might give any address any result
-
-// `source` is the index of the inlined term that this is, or was copied from. The networks in
-// `matched` don't overlap, and they ascend, with IPv4 first.
-pub data Term { source: Size, kind: Kind, qualifier: Qualifier, matched: [Span] }
-
 // `moved` counts the networks that now come before a term that they used to follow, and `stoppers`
 // has the terms that a network couldn't pass.
-pub data Arranged { terms: List<Term>, moved: Int = 0, stoppers: List<Term> = [] }
+pub data Arranged { terms: List<read Term>, moved: Int = 0, stoppers: List<read Term> = [] }
 
 fn is_below(lower: Span, upper: Span) -> Bool {
   if lower.family == upper.family { lower.last < upper.first } else { lower.family is :v4 }
 }
 
-spec fn Term.ascends(self) -> Bool {
-  every later in 0..@matched.size {
-    every earlier in 0..later { is_below(@matched[earlier], @matched[later]) }
+// A traced term's networks don't overlap, and they ascend, with IPv4 first.
+spec fn ascends(term: Term) -> Bool {
+  if term.kind is :traced(networks) { are_ascending(networks) }
+}
+
+spec fn are_ascending(networks: [Span]) -> Bool {
+  every later in 0..networks.size {
+    every earlier in 0..later { is_below(networks[earlier], networks[later]) }
   }
 }
 
@@ -35,52 +32,66 @@ spec fn overlap(one: Span, other: Span) -> Bool {
   one.family == other.family and one.first <= other.last and other.first <= one.last
 }
 
-fn Term.matches_any_of(self, span: Span) -> Bool {
-  claim if @ascends() {
-    result == any own in @matched { overlap(own, span) }
+fn any_overlaps(networks: [Span], span: Span) -> Bool {
+  claim if are_ascending(networks) {
+    result == any own in networks { overlap(own, span) }
   }
 
-  next = @matched.get(@matched.partition_point(own => is_below(own, span))) else return false
+  next = networks.get(networks.partition_point(own => is_below(own, span))) else return false
   not is_below(span, next)
 }
 
-// `opaque_outcomes` has what the opaque terms give this sender, by source, which may be anything.
-spec data Sender { family: Family, ip: i128, opaque_outcomes: Map<Size, Outcome> }
+// `unknown_outcomes` has what the opaque and untraced terms give this sender, by source, which may
+// be anything.
+spec data Sender { family: Family, ip: i128, unknown_outcomes: Map<Position, Outcome> }
 
-spec fn Term.outcome(self, sender: Sender) -> Outcome? {
-  if @kind is :opaque { return sender.opaque_outcomes.get(@source) }
-  is_match = any own in @matched { holds(own, sender.family, sender.ip) }
-  if is_match { :matched(@qualifier) } else { none }
+spec fn outcome(term: Term, sender: Sender) -> Outcome? {
+  is_match = match term.kind {
+    :network(network) => network is some(own) and holds(own, sender.family, sender.ip)
+    :traced(networks) => any own in networks { holds(own, sender.family, sender.ip) }
+    :untraced | :opaque => return sender.unknown_outcomes.get(term.source)
+  }
+
+  if is_match { :matched(term.qualifier) } else { none }
 }
 
-spec fn first_outcome(terms: [Term], sender: Sender) -> Outcome? {
+spec fn first_outcome(terms: [read Term], sender: Sender) -> Outcome? {
   last = try terms.last()
-  first_outcome(terms[..terms.size - 1], sender) else last.outcome(sender)
+  first_outcome(terms[..terms.size - 1], sender) else outcome(last, sender)
 }
 
 // It makes no difference to anyone which of the two is read first.
 spec fn commute(one: Term, other: Term) -> Bool {
   every sender: Sender {
-    one.outcome(sender) is none
-      or other.outcome(sender) is none
-      or one.outcome(sender) == other.outcome(sender)
+    outcome(one, sender) is none
+      or outcome(other, sender) is none
+      or outcome(one, sender) == outcome(other, sender)
   }
 }
 
-fn Term.stops(self, network: Term) -> Bool {
-  claim if @ascends() and network.kind is :network and not result { commute(self, network) }
+// A network passes only a traced term, and only one that gives none of its addresses another
+// result.
+fn stops(term: Term, network: Term) -> Bool {
+  claim if ascends(term) and network.kind is :network(_) and not result { commute(term, network) }
 
-  @kind is :opaque
-    or (@qualifier != network.qualifier and network.matched.any(span => @matches_any_of(span)))
+  :traced(networks) = term.kind else return true
+  term.qualifier != network.qualifier
+    and network.kind is :network(some(span))
+    and any_overlaps(networks, span)
 }
 
-spec fn networks_in(terms: [Term]) -> [Term] { terms.filter(term => term.kind is :network) }
-spec fn others_in(terms: [Term]) -> [Term] { terms.filter(term => term.kind is not :network) }
+spec fn networks_in(terms: [read Term]) -> [read Term] {
+  terms.filter(term => term.kind is :network(_))
+}
+
+spec fn others_in(terms: [read Term]) -> [read Term] {
+  terms.filter(term => term.kind is not :network(_))
+}
 
 // Lists the indexes of the networks.
-spec fn places(terms: [Term]) -> [Int] {
+spec fn places(terms: [read Term]) -> [Int] {
   last = terms.last() else return []
-  places(terms[..terms.size - 1]) + if last.kind is :network { [terms.size - 1] } else { [] }
+  places(terms[..terms.size - 1]) + if last.kind is :network(_) { [terms.size - 1] } else { [] }
 }
 
 // Counts the places that are earlier now than they were.
@@ -91,32 +102,32 @@ spec fn count_earlier(now: [Int], was: [Int]) -> Int {
 }
 
 // No network could go any further forward.
-spec fn is_settled(terms: [Term]) -> Bool {
+spec fn is_settled(terms: [read Term]) -> Bool {
   every at in 1..terms.size {
-    if terms[at].kind is :network and terms[at - 1].kind is not :network {
-      terms[at - 1].stops(terms[at])
+    if terms[at].kind is :network(_) and terms[at - 1].kind is not :network(_) {
+      stops(terms[at - 1], terms[at])
     }
   }
 }
 
-proof fn adding_others(front: [Term], others: [Term]) {
-  require every other in others { other.kind is not :network }
+proof fn adding_others(front: [read Term], others: [read Term]) {
+  require every other in others { other.kind is not :network(_) }
   claim places(front + others) == places(front)
   claim networks_in(front + others) == networks_in(front)
   claim others_in(front + others) == others_in(front) + others
 }
 
-proof fn passing(front: [Term], network: Term, passed: [Term], sender: Sender) {
+proof fn passing(front: [read Term], network: Term, passed: [read Term], sender: Sender) {
   claim if (every other in passed { commute(other, network) }) {
     first_outcome(front + [network] + passed, sender)
-      == (first_outcome(front + passed, sender) else network.outcome(sender))
+      == (first_outcome(front + passed, sender) else outcome(network, sender))
   }
 
   if passed.size > 0 { passing(front, network, passed[..passed.size - 1], sender) }
 }
 
-pub fn arrange(take terms: List<Term>, order: Order) -> Arranged {
-  spec all_ascend = every term in (old terms) { term.ascends() }
+pub fn arrange(take terms: List<read Term>, order: Order) -> Arranged {
+  spec all_ascend = every term in (old terms) { ascends(term) }
   claim every sender: Sender {
     if all_ascend {
       first_outcome(result.terms, sender) == first_outcome(old terms, sender)
@@ -132,11 +143,14 @@ pub fn arrange(take terms: List<Term>, order: Order) -> Arranged {
   if order is :as_read { return Arranged { terms } }
 
   // `placed` ends with the latest network, and `waiting` has the terms that follow it.
-  var placed = List<Term>(), waiting = List<Term>(), stoppers = List<Term>(), moved = 0
+  var placed = List<read Term>()
+  var waiting = List<read Term>()
+  var stoppers = List<read Term>()
+  var moved = 0
   for index, term in take terms {
-    invariant every other in waiting { other.kind is not :network }
+    invariant every other in waiting { other.kind is not :network(_) }
     invariant placed.size + waiting.size == index
-    invariant placed.is_empty() or placed[placed.size - 1].kind is :network
+    invariant placed.is_empty() or placed[placed.size - 1].kind is :network(_)
     invariant networks_in(placed) == networks_in((old terms)[..index])
     invariant others_in(placed) + waiting == others_in((old terms)[..index])
     invariant is_settled(placed)
@@ -147,17 +161,17 @@ pub fn arrange(take terms: List<Term>, order: Order) -> Arranged {
     }
 
     invariant if all_ascend {
-      every other in waiting { other.ascends() }
+      every other in waiting { ascends(other) }
     }
 
     invariant moved == count_earlier(places(placed), places((old terms)[..index]))
 
-    if term.kind is not :network {
+    if term.kind is not :network(_) {
       waiting.push(term)
       continue
     }
 
-    if waiting.find_last_where(other => other.stops(term)) is some(at) {
+    if waiting.find_last_where(other => stops(other, term)) is some(at) {
       proof adding_others(placed, waiting[..at + 1])
       stoppers.push(waiting[at])
       placed.extend(waiting[..at + 1])
@@ -171,7 +185,7 @@ pub fn arrange(take terms: List<Term>, order: Order) -> Arranged {
     prove every sender: Sender {
       if all_ascend {
         first_outcome(placed + [term] + waiting, sender)
-          == (first_outcome(placed + waiting, sender) else term.outcome(sender))
+          == (first_outcome(placed + waiting, sender) else outcome(term, sender))
       }
     } by {
       passing(placed, term, waiting, sender)

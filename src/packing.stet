@@ -1,14 +1,9 @@
 // Packs terms into as many records as they need, each of which redirects to the next.
 import ./dns { Zone }
-import ./policies { Step }
+import ./flat_terms { Term }
 import ./spf
 
 const max_record_size = 450
-
-// What becomes of a term in a record other than that of its `home`.
-pub type Mobility = free | needs_name(home: Text) | stuck(home: Text)
-
-pub data Term { text: Text, mobility: Mobility = :free }
 
 pub data Record { name: Text, text: Text }
 
@@ -18,31 +13,24 @@ pub data Packed { records: List<Record> = [], stranded: Text? = none }
 // No record can hold this term along with what has to follow it.
 pub data TooLong { term: Text }
 
-pub fn Term.of(step: Step, home: Str) -> Term {
-  text = step.text
-  mobility: Mobility = match step.action {
-    :hosts(found) if found.is_nameless => :needs_name(home)
-    :unsupported(_) if spf.is_nameless_ptr(text) or spf.has_domain_macro(text) => :stuck(home)
-    else => :free
+fn text_at(term: Term, name: Str) -> Text {
+  if term.mobility is :needs_name(home) and home != name {
+    spf.with_domain(term.text, home)
+  } else {
+    term.text
   }
-
-  Term { text, mobility }
 }
 
-fn Term.text_at(self, name: Str) -> Text {
-  if @mobility is :needs_name(home) and home != name { spf.with_domain(@text, home) } else { @text }
-}
-
-fn Term.is_stranded_at(self, name: Str) -> Bool { @mobility is :stuck(home) and home != name }
+fn is_stranded_at(term: Term, name: Str) -> Bool { term.mobility is :stuck(home) and home != name }
 
 // Returns a record's text with as many of the terms as fit in `room` bytes, and how many that is.
-fn fill(name: Str, terms: [Term], room: Int) -> (Text, Size) {
+fn fill(name: Str, terms: [read Term], room: Int) -> (Text, Size) {
   claim result.1 <= terms.size
   claim if result.1 == 0 { result.0 == "v=spf1" } else { result.0.size <= room }
 
   var text = "v=spf1"
   for count, term in terms {
-    written = term.text_at(name)
+    written = text_at(term, name)
     if text.size + 1 + written.size > room { return (text, count) }
     text.add(" {written}")
   }
@@ -50,15 +38,15 @@ fn fill(name: Str, terms: [Term], room: Int) -> (Text, Size) {
   (text, terms.size)
 }
 
-fn Packed.add(edit self, name: Str, text: Str, terms: [Term]) {
+fn Packed.add(edit self, name: Str, text: Str, terms: [read Term]) {
   @records.push(Record { name, text })
   if @stranded is none {
-    @stranded = terms.first_where(term => term.is_stranded_at(name))?.text
+    @stranded = terms.first_where(term => is_stranded_at(term, name))?.text
   }
 }
 
 // The first record is the domain's, and the others get names that the zone doesn't have.
-pub fn pack(zone: Zone, domain: Str, terms: [Term]) -> Packed {
+pub fn pack(zone: Zone, domain: Str, terms: [read Term]) -> Packed {
   claim if succeeds {
     every record in result.records { record.text.size <= 450 }
   }

@@ -1,13 +1,19 @@
 import ./fixtures
+import ./inlining
 
 // Returns a term of this many bytes.
 fn filler(size: Int) -> Text { "exists:{"x".repeat(size - 7)}" }
 
 fn terms_of(home: Str, written: Str) -> List<Term> {
-  fixtures.policies_of(["{home} {written}"[..]])[0].steps.map(step => Term.of(step, home))
+  inlining.inline_redirects(fixtures.policies_of(["{home} {written}"[..]]), []).terms
 }
 
-fn packed(terms: [Term]) -> Packed { pack(dns.parse(""), "d.test", terms) }
+fn packed(terms: [Term], file: Str = "") -> Packed {
+  var borrowed = List<read Term>()
+  for term in terms { borrowed.push(term) }
+  pack(dns.parse(file), "d.test", borrowed)
+}
+
 fn texts(terms: [Term]) -> List<Text> { packed(terms).records.map(record => record.text) }
 
 test "a record takes up to 450 bytes" {
@@ -26,17 +32,14 @@ test "a record that can't take the rest leaves room for its redirect" {
 }
 
 test "the room for a redirect goes by its own number" {
-  zone = dns.parse(List.filled_by(9, number => "_flat{number + 1}.d.test NS n.test\n").join(""))
-  expect pack(
-    zone,
-    "d.test",
-    terms_of("d.test", "{filler(400)} {filler(19)} {filler(99)}"),
-  ).records[0].text == "v=spf1 {filler(400)} redirect=_flat10.d.test"
+  file = List.filled_by(9, number => "_flat{number + 1}.d.test NS n.test\n").join("")
+  terms = terms_of("d.test", "{filler(400)} {filler(19)} {filler(99)}")
+  expect packed(terms, file).records[0].text == "v=spf1 {filler(400)} redirect=_flat10.d.test"
 }
 
 test "names that the file has are skipped, but not those that a wildcard covers" {
-  zone = dns.parse("*.d.test TXT x\n_FLAT1.d.test A 192.0.2.1\nx._flat3.d.test TXT x")
-  expect pack(zone, "d.test", terms_of("d.test", "{filler(400)} ".repeat(3))).records
+  file = "*.d.test TXT x\n_FLAT1.d.test A 192.0.2.1\nx._flat3.d.test TXT x"
+  expect packed(terms_of("d.test", "{filler(400)} ".repeat(3)), file).records
       .map(record => record.name)
     == ["d.test", "_flat2.d.test", "_flat4.d.test"]
 }
