@@ -323,7 +323,7 @@ fn crowded_case(seed: Int, is_agreeable: Bool = false) -> (World, List<Text>) {
 
 fn flattened(world: World, keep: [Text], order: Order) -> report.Report {
   file = world.zone_file()
-  flatten.flatten(dns.parse(file), fixtures.policies_in(file, root), keep, order)
+  flatten.flatten(dns.parse(file), fixtures.policies_in(file, root), keep, order).report(root)
 }
 
 fn check_flatten(world: World, keep: [Text], order: Order) {
@@ -375,9 +375,8 @@ test "if records that weren't saved would change a result, --flatten names their
 
     whole = world.zone_file()
     saved = whole.lines().filter(line => not line.starts_with(unsaved)).join("\n")
-    lines =
-      flatten.flatten(dns.parse(saved), fixtures.policies_in(saved, root), keep, :as_read).lines
-    if lines.size == 1 { continue }
+    made = flatten.flatten(dns.parse(saved), fixtures.policies_in(saved, root), keep, :as_read)
+    :new_records(lines) = made else continue
     after = rehearsal.published(dns.parse(whole), root, lines) else panic("they can be read back")
     if rehearsal.keeps_results(fixtures.policies_in(whole, root), after) { continue }
     harmful += 1

@@ -19,6 +19,11 @@ import ./zone_syntax
 // A value of --keep that names no term.
 pub data UnknownTerm { wanted: Text }
 
+pub type Flattened =
+  | refused(reason: Text)
+  | nothing_to_do(lookups: Int)
+  | new_records(lines: List<Text>)  // a zone file, which begins with comments
+
 data Refusal { reason: Text }
 
 // A term that may be replaced, with what it costs and the networks that it matches.
@@ -134,7 +139,7 @@ fn Plan.lines(self, gathered: [Policy], inlined: Inlined, lookups_before: Int) -
     + @packed.records.map(record => zone_syntax.txt_line(record.name, record.text))
 }
 
-fn new_zone_file(zone: Zone, gathered: [Policy], keep: [Text], order: Order) -> List<Text> {
+fn flatten_or_refuse(zone: Zone, gathered: [Policy], keep: [Text], order: Order) -> Flattened {
   if problems.has_fault(problems.find(gathered, loops.find(gathered, 1))) {
     fail Refusal { reason: "it has a loop, a broken include or an invalid term" }
   }
@@ -148,7 +153,7 @@ fn new_zone_file(zone: Zone, gathered: [Policy], keep: [Text], order: Order) -> 
   too_many = Refusal { reason: "it takes more than {max_lookups} lookups" }
   before = expansion.expand(gathered).lookups else fail too_many
   if before > max_lookups { fail too_many }
-  if before <= lookup_budget { return ["; nothing to do: {lookups_text(before)}"] }
+  if before <= lookup_budget { return :nothing_to_do(before) }
 
   // A TXT could only take the CNAME's place, and all else that came by the CNAME would be lost.
   if zone.first_alias(gathered[0].domain, :texts) is some(target) {
@@ -162,23 +167,32 @@ fn new_zone_file(zone: Zone, gathered: [Policy], keep: [Text], order: Order) -> 
   lines = planned.lines(gathered, inlined, before)
   if rehearsal.published(zone, gathered[0].domain, lines) is some(after)
       and rehearsal.keeps_results(gathered, after) {
-    return lines
+    return :new_records(lines)
   }
 
   fail Refusal { reason: "the new records wouldn't give the same results" }
 }
 
 // `gathered` is the domain's policies in the zone, and `keep` has the terms not to replace.
-pub fn flatten(zone: Zone, gathered: [Policy], keep: [Text], order: Order) -> Report {
-  // A refusal and "nothing to do" are one line each.
-  claim if succeeds and result.lines.size != 1 {
-    rehearsal.published(zone, gathered[0].domain, result.lines) is some(after)
+pub fn flatten(zone: Zone, gathered: [Policy], keep: [Text], order: Order) -> Flattened {
+  claim if succeeds and result is :new_records(lines) {
+    rehearsal.published(zone, gathered[0].domain, lines) is some(after)
       and rehearsal.agree(gathered, after)
   }
 
-  lines = new_zone_file(zone, gathered, keep, order) catch Refusal { reason } {
-    return Report { lines: ["Can't flatten {gathered[0].domain}: {reason}."], status: :faulty }
-  }
+  flatten_or_refuse(zone, gathered, keep, order) catch Refusal { reason } { :refused(reason) }
+}
 
-  Report { lines, status: :sound }
+pub fn Flattened.report(self, domain: Str) -> Report {
+  // Nothing is printed but the records that were rehearsed, or else one line.
+  claim if self is :new_records(lines) { result.lines == lines } else { result.lines.size == 1 }
+
+  match self {
+    :refused(reason) => Report { lines: ["Can't flatten {domain}: {reason}."], status: :faulty }
+    :nothing_to_do(lookups) => Report {
+      lines: ["; nothing to do: {lookups_text(lookups)}"],
+      status: :sound,
+    }
+    :new_records(lines) => Report { lines, status: :sound }
+  }
 }

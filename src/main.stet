@@ -62,9 +62,12 @@ fn main() -> u8 {
     some(sender) => report.on_address(gathered, sender)
     none if options.flatten => {
       order: ordering.Order = if options.networks_first { :networks_first } else { :as_read }
-      flatten.flatten(zone, gathered, options.keep.map(term => term.text()), order) catch unknown {
+      keep = options.keep.map(term => term.text())
+      flattened = flatten.flatten(zone, gathered, keep, order) catch unknown {
         return report_error("--keep {unknown.wanted} names none of the policy's terms")
       }
+
+      flattened.report(gathered[0].domain)
     }
     none => report.on_policy(gathered, options.full)
   }

@@ -36,7 +36,7 @@ test "published records change no result, however the domain came by its policy"
 ) {
   file = zone_file(holdings)
   before = fixtures.policies_in(file, domain) catch _ { return }
-  made = flatten.flatten(dns.parse(file), before, [], :as_read)
+  made = flatten.flatten(dns.parse(file), before, [], :as_read).report(domain)
   own = holdings[0]
   if made.status is not :sound {
     expect not own.has_policy
