@@ -3,10 +3,11 @@
 // program.
 import addr { Addr }
 import ./addresses { Address }
+import ./fates { Standing }
 import ./fixtures
+import ./grouping
 import ./policies { Policy }
 import ./receiver { Verdict }
-import ./senders { Standing }
 import ./worlds { Drawn, Term, World }
 
 // Returns a policy's terms in the order that they're read, and then those that never are.
@@ -208,7 +209,7 @@ fn expect_same(gathered: [Policy], verdict: Verdict, checked: Check) {
 
 fn check_groups(world: World) {
   gathered = fixtures.policies_in(world.zone_file(), worlds.root)
-  groups = senders.groups(gathered, senders.everyone(gathered))
+  groups = grouping.groups(gathered, fates.everyone(gathered))
   for ip in world.edges() {
     address = Address.of(ip.unmapped())
     holders = groups.filter(group => {

@@ -2,9 +2,9 @@
 // an address would get that far. Only the warnings of empty lookups depend on the addresses.
 import ./addresses { Family }
 import ./chains
+import ./fates { Part }
 import ./loops
 import ./policies { Policy, Position, is_linked, max_empty_lookups }
-import ./senders { Part }
 import ./strict
 
 pub table Kind | heading: Str                    | singular: Str                | plural: Str {
@@ -95,7 +95,7 @@ pub fn find(gathered: [Policy], found_loops: loops.Loops) -> List<Problem> {
 }
 
 pub fn empty_lookup_warnings(gathered: [Policy], parts: [Part]) -> List<Problem> {
-  proved require senders.cover_everyone(gathered, parts)
+  proved require fates.cover_everyone(gathered, parts)
 
   Family.all.flat_map(family => {
     message = "for some {family.label} senders this is the third lookup that finds nothing, and receivers may reject more than {max_empty_lookups}"

@@ -2,12 +2,14 @@
 import addr
 import ./addresses { Family, Span }
 import ./expansion
+import ./fates { Standing }
+import ./grouping { Group }
 import ./loops
 import ./policies { Policy, lookup_budget }
 import ./problems { Problem }
 import ./reading
 import ./sender_text
-import ./senders { Group, Standing }
+import ./senders
 import ./strict
 
 pub table Status | exit_code: u8 {
@@ -132,9 +134,9 @@ fn status_of(found: [Problem], groups: [Group]) -> Status {
 pub fn on_policy(gathered: [Policy], is_full: Bool) -> Report {
   expanded = expansion.expand(gathered)
   found_loops = loops.find(gathered, if is_full { none } else { brief_loop_limit })
-  parts = senders.everyone(gathered)
+  parts = fates.everyone(gathered)
   found = problems.find(gathered, found_loops) + problems.empty_lookup_warnings(gathered, parts)
-  groups = senders.groups(gathered, parts)
+  groups = grouping.groups(gathered, parts)
 
   summary = [lookups_summary(expanded.lookups, found)]
     + senders_summary(groups)
@@ -156,7 +158,7 @@ pub fn on_address(gathered: [Policy], sender: addr.Addr) -> Report {
   // A receiver checks ::ffff:192.0.2.1 as 192.0.2.1 (RFC 7208, section 5).
   address = addresses.Address.of(sender.unmapped())
   only = Span { family: address.family, first: address.number, last: address.number }
-  [part] = senders.fates(gathered, only) else panic("one address has one fate")
+  [part] = fates.of_span(gathered, only) else panic("one address has one fate")
   prove reading.holds(only, only.family, address.number)
   var details = sender_text.describe_fate(gathered, part.fate, policies.has_unsupported(gathered))
   if strict.first_stop(gathered, part) is some(stop) {

@@ -1,9 +1,10 @@
 // Puts a group of senders, and how it fares, into words.
 import ./addresses { Family, Span }
 import ./chains
+import ./fates { Fate }
+import ./grouping { Group }
 import ./policies { Policy, lookup_budget }
 import ./receiver { Verdict }
-import ./senders { Fate, Group }
 import ./strict
 
 fn describe_verdict(gathered: [Policy], verdict: Verdict, budget: Int) -> Text {
@@ -35,7 +36,7 @@ pub fn describe_fate(gathered: [Policy], fate: Fate, has_unsupported: Bool) -> L
     "with more lookups"
   }
 
-  [actual, "{condition}: {describe_verdict(gathered, meant, senders.what_if_rules.budget)}"]
+  [actual, "{condition}: {describe_verdict(gathered, meant, fates.what_if_rules.budget)}"]
 }
 
 pub fn describe_stop(gathered: [Policy], stop: strict.Stop) -> Text {

@@ -1,13 +1,14 @@
 // Finds where a strict receiver would stop, though ours reads on (RFC 7208, sections 4.6 and 5).
 // It only looks back over a reading that's finished, so it can't change a result.
 import ./addresses { Family }
+import ./fates { Part }
 import ./policies { Policy, Position, lookup_budget, max_empty_lookups }
 import ./reading { holds }
 import ./receiver { places_of }
-import ./senders { Part }
+import ./senders { is_sender }
 import ./strict_reading {
-  enters_by_lookups, finds_nothing, holds_of_lookup, invalid_term_in, is_met, is_sender,
-  is_third_empty, is_third_empty_for, meets_no_stop,
+  enters_by_lookups, finds_nothing, holds_of_lookup, invalid_term_in, is_met, is_third_empty,
+  is_third_empty_for, meets_no_stop,
 }
 
 pub table Reason | label: Str {
@@ -60,7 +61,7 @@ fn third_empty_of(gathered: [Policy], part: Part) -> Position? {
 
 // Returns each step that's the third to find nothing for some sender of the family, in order.
 pub fn third_empty_lookups(gathered: [Policy], parts: [Part], family: Family) -> List<Position> {
-  proved require senders.cover_everyone(gathered, parts)
+  proved require fates.cover_everyone(gathered, parts)
   claim every at: Position {
     every ip: i128 {
       if is_sender(family, ip) and is_third_empty_for(gathered, family, ip, at) { result.has(at) }

@@ -24,11 +24,6 @@ pub spec fn is_third_empty(
     and lookups[..index].count(place => finds_nothing(gathered, family, place)) == 2
 }
 
-// A sender with an IPv4-mapped address is an IPv4 sender.
-pub spec fn is_sender(family: Family, ip: Int) -> Bool {
-  senders.is_address(family, ip) and not addresses.is_mapped_address(family, ip)
-}
-
 pub spec fn is_third_empty_for(gathered: [Policy], family: Family, ip: Int, at: Position) -> Bool {
   lookups = senders.real_lookups(gathered, family, ip)
   any index in 0..lookups.size {

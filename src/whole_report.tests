@@ -2,12 +2,12 @@
 // receiver. The wording is spelled out again here, so that a slip in the program's isn't shared.
 import addr { Addr }
 import server/scenarios { run_command }
+import ./fates { Standing }
 import ./fixtures
 import ./main
 import ./model { Check, Sender }
 import ./printout { Printout, Range, Subject }
 import ./report
-import ./senders { Standing }
 import ./worlds { Drawn, Term, World, root }
 
 table heading_of(standing: Standing) -> Str {

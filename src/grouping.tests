@@ -1,8 +1,9 @@
+import ./fates { Standing }
 import ./fixtures { policies_of }
 
 fn ranges_that_are(standing: Standing, lines: [Str]) -> List<List<Text>> {
   gathered = policies_of(lines)
-  groups(gathered, everyone(gathered))
+  groups(gathered, fates.everyone(gathered))
     .filter(group => group.fate.standing() == standing)
     .map(group => group.spans.map(span => span.describe()))
 }
