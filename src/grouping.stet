@@ -1,11 +1,11 @@
 // Sorts every sending address into groups that fare the same way, for the same reason.
-import ./addresses { Family, Span, is_mapped_address }
+import ./addresses { Family, Span }
 import ./fates { Fate, Part, cover_everyone, what_if_rules }
 import ./policies { Policy }
 import ./promises
 import ./reading { Answer, holds }
 import ./receiver { Rules, Verdict }
-import ./senders { is_address, meant_answer, real_answer, standing_of }
+import ./senders { is_address, is_sender, meant_answer, real_answer, standing_of }
 
 pub data Group { fate: Fate, spans: List<Span> }
 
@@ -85,87 +85,39 @@ fn add_span(edit spans: List<Span>, span: Span) {
   }
 }
 
-// The groups are in order of how many lookups they take, with those that pass first.
-fn groups_of_addresses(gathered: [Policy], parts: [Part]) -> List<Group> {
-  proved require cover_everyone(gathered, parts)
-  claim every family: Family {
-    every ip: i128 {
-      result.sum(group => times_listed(group.spans, family, ip))
-        == if is_address(family, ip) { 1 } else { 0 }
-    }
-  }
-
-  claim every group in result {
-    every family: Family {
-      every ip: i128 {
-        if times_listed(group.spans, family, ip) > 0 { suits(group.fate, gathered, family, ip) }
-      }
-    }
-  }
-
-  var by_fate = Map<Fate, List<Span>>()
-  for index, part in parts {
-    invariant every family: Family {
-      every ip: i128 {
-        by_fate.values().sum(spans => times_listed(spans, family, ip))
-          == parts[..index].count(done => holds(done.span, family, ip))
-      }
-    }
-
-    invariant every fate, spans in by_fate {
-      every family: Family {
-        every ip: i128 {
-          if times_listed(spans, family, ip) > 0 { suits(fate, gathered, family, ip) }
-        }
-      }
-    }
-
-    add_span(edit by_fate.get_or_insert(shared_fate(gathered, part), []), part.span)
-  }
-
-  found = by_fate.map((fate, spans) => Group { fate, spans })
-  prove every family: Family {
-    every ip: i128 {
-      found.sum(group => times_listed(group.spans, family, ip))
-        == by_fate.values().sum(spans => times_listed(spans, family, ip))
-    }
-  }
-
-  found.sorted_by(group => {
-    meant = group.fate.what_if else group.fate.verdict
-    (group.fate.verdict.lookups, meant.lookups, meant.outcome is not :matched(:pass))
-  })
-}
-
 // The group has a range, and each of its ranges begins or ends with some sender's address.
 spec fn Group.is_about_senders(self) -> Bool {
   @spans.size > 0 and every span in @spans {
-    not (is_mapped_address(span.family, span.first) and is_mapped_address(span.family, span.last))
+    is_sender(span.family, span.first) or is_sender(span.family, span.last)
   }
 }
 
+// A range of only IPv4-mapped addresses has no senders, since those are among the IPv4 ones.
 fn without_mapped(spans: [Span]) -> List<Span> {
-  claim every span in result { not span.is_mapped() }
+  claim every span in result { spans.has(span) and not span.is_mapped() }
   claim every family: Family {
     every ip: i128 {
       times_listed(result, family, ip) <= times_listed(spans, family, ip)
-        and (is_mapped_address(family, ip)
-          or times_listed(result, family, ip) == times_listed(spans, family, ip))
+        and if is_sender(family, ip) {
+          times_listed(result, family, ip) == times_listed(spans, family, ip)
+        }
     }
   }
 
   spans.filter(span => not span.is_mapped())
 }
 
-// Leaves out the ranges of only IPv4-mapped addresses, whose senders are among the IPv4 ones. That
-// waits until the ranges are joined, so that a wider one isn't cut in two.
+// The groups are in order of how many lookups they take, with those that pass first.
 pub fn groups(gathered: [Policy], parts: [Part]) -> List<Group> {
   proved require cover_everyone(gathered, parts)
   claim every family: Family {
     every ip: i128 {
       times = result.sum(group => times_listed(group.spans, family, ip))
-      (times == if is_address(family, ip) { 1 } else { 0 })
-        or (times == 0 and is_mapped_address(family, ip))
+      if is_sender(family, ip) {
+        times == 1
+      } else {
+        times == 0 or (times == 1 and is_address(family, ip))
+      }
     }
   }
 
@@ -179,20 +131,53 @@ pub fn groups(gathered: [Policy], parts: [Part]) -> List<Group> {
 
   claim every group in result { group.is_about_senders() }
 
-  var kept = List<Group>()
-  found = groups_of_addresses(gathered, parts)
-  for index, whole in found {
+  var by_fate = Map<Fate, List<Span>>()
+  for index, part in parts {
     invariant every family: Family {
       every ip: i128 {
-        now = kept.sum(group => times_listed(group.spans, family, ip))
-        was = found[..index].sum(group => times_listed(group.spans, family, ip))
-        now == was or (0 <= now < was and is_mapped_address(family, ip))
+        by_fate.values().sum(spans => times_listed(spans, family, ip))
+          == parts[..index].count(done => holds(done.span, family, ip))
       }
     }
 
-    spans = without_mapped(whole.spans)
-    if not spans.is_empty() { kept.push(Group { fate: whole.fate, spans }) }
+    invariant every fate, spans in by_fate {
+      every family: Family {
+        every ip: i128 {
+          if times_listed(spans, family, ip) > 0 {
+            is_address(family, ip) and suits(fate, gathered, family, ip)
+          }
+        }
+      }
+    }
+
+    add_span(edit by_fate.get_or_insert(shared_fate(gathered, part), []), part.span)
   }
 
-  kept
+  // Mapped ranges are left out only once they're joined, so that a wider one isn't cut in two.
+  var found = List<Group>()
+  joined = by_fate.entry_list()
+  for index, entry in joined {
+    invariant every family: Family {
+      every ip: i128 {
+        now = found.sum(group => times_listed(group.spans, family, ip))
+        was = joined[..index].sum(done => times_listed(done.value, family, ip))
+        now == was or (0 <= now < was and not is_sender(family, ip))
+      }
+    }
+
+    invariant every group in found { group.is_about_senders() }
+
+    prove every span in entry.value {
+      times_listed(entry.value, span.family, span.first) > 0
+        and times_listed(entry.value, span.family, span.last) > 0
+    }
+
+    spans = without_mapped(entry.value)
+    if not spans.is_empty() { found.push(Group { fate: entry.key, spans }) }
+  }
+
+  found.sorted_by(group => {
+    meant = group.fate.what_if else group.fate.verdict
+    (group.fate.verdict.lookups, meant.lookups, meant.outcome is not :matched(:pass))
+  })
 }

@@ -2,13 +2,13 @@
 //
 // Each replacement can be right and the whole still be wrong, since publishing a name stops a
 // wildcard from covering it and the names below it.
-import ./addresses { Family, Span, is_mapped_address }
+import ./addresses { Family, Span }
 import ./dns { Zone }
 import ./matches { max_lookups }
 import ./policies { Policy }
 import ./reading { holds }
 import ./receiver { Outcome, Rules }
-import ./senders
+import ./senders { is_sender }
 
 // Returns the policies that the domain would lead to with these lines of a zone file published.
 pub fn published(zone: Zone, domain: Str, lines: [Text]) -> List<Policy>? {
@@ -27,13 +27,13 @@ spec fn agree_at(
 ) -> Bool {
   was = reading.answer(before, Rules { budget: 100, skips_unsupported }, family, ip).outcome
   now = reading.answer(after, Rules { budget: 10, skips_unsupported }, family, ip).outcome
-  is_mapped_address(family, ip) or (now == was and was is not :out_of_lookups)
+  now == was and was is not :out_of_lookups
 }
 
 pub spec fn agree(before: [Policy], after: [Policy]) -> Bool {
   every family: Family {
     every ip: i128 {
-      if senders.is_address(family, ip) {
+      if is_sender(family, ip) {
         agree_at(before, after, family, ip, false) and agree_at(before, after, family, ip, true)
       }
     }
@@ -43,7 +43,7 @@ pub spec fn agree(before: [Policy], after: [Policy]) -> Bool {
 // Says whether each sender in the span gets this outcome within the budget.
 fn all_get(after: [Policy], span: Span, skips_unsupported: Bool, outcome: Outcome) -> Bool {
   claim every ip: i128 {
-    if result and holds(span, span.family, ip) and not is_mapped_address(span.family, ip) {
+    if result and holds(span, span.family, ip) and is_sender(span.family, ip) {
       reading.answer(after, Rules { budget: 10, skips_unsupported }, span.family, ip).outcome
           == outcome
         and outcome is not :out_of_lookups
@@ -58,9 +58,7 @@ fn all_get(after: [Policy], span: Span, skips_unsupported: Bool, outcome: Outcom
 
 fn agree_on(before: [Policy], after: [Policy], family: Family, skips_unsupported: Bool) -> Bool {
   claim every ip: i128 {
-    if result and senders.is_address(family, ip) {
-      agree_at(before, after, family, ip, skips_unsupported)
-    }
+    if result and is_sender(family, ip) { agree_at(before, after, family, ip, skips_unsupported) }
   }
 
   ranges =
