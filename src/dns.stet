@@ -1,5 +1,6 @@
 // The saved DNS records: reading them from a zone file, and looking names up as a resolver would.
 import addr
+import ./names { Name }
 import ./zone_syntax { BadLine, Word }
 
 // What a name holds. Each is a Set because DNS ignores a record that's repeated, as happens when
@@ -7,19 +8,19 @@ import ./zone_syntax { BadLine, Word }
 pub data Records {
   texts: Set<Text> = Set(),
   addresses: Set<addr.Addr> = Set(),
-  mail_hosts: Set<Text> = Set(),
-  alias: Text? = none,
+  mail_hosts: Set<Name> = Set(),
+  alias: Name? = none,
 }
 
 // This is without the final dot (RFC 1035, section 2.3.4).
 const max_name_size = 253
-type Name = Text where it.size <= max_name_size
+type SavedName = Name where it.size() <= max_name_size
 
 // Every parent of a name is a key too, since a wildcard doesn't cover a name that has children.
-pub type Zone { by_name: Map<Name, Records> }
+pub type Zone { by_name: Map<SavedName, Records> }
 
 // `names` is the CNAME chain, which ends with the first name that's repeated.
-pub data AliasLoop { names: List<Text> }
+pub data AliasLoop { names: List<Name> }
 
 pub type Question = texts | addresses | mail_hosts
 
@@ -31,31 +32,12 @@ const skipped_types = """
   SSHFP SVCB TLSA URI ZONEMD
   """
 
-// Returns the one spelling by which a name is stored and compared.
-pub fn canonical(name: Str) -> Text { name.trim_suffix(".").lower_ascii() }
-
-// A dot inside a label is stored as this letter. Names are otherwise in lower case, so it can't be
-// mistaken for anything else, and each stored dot ends a label.
-const dot_in_label = "D"
-
-// Returns a stored name as it's to be printed.
-pub fn describe(name: Str) -> Text { name.replace(dot_in_label, `\.`) }
-
-fn stored_spelling(word: Word) -> Text {
-  var bytes = word.text.lower_ascii().into_bytes()
-  for at in word.escaped_dots { bytes[at] = dot_in_label[0] }
-  bytes.into_text() else panic("only ASCII was replaced")
-}
-
-fn full_name(word: Word, origin: Name?, line: Int) -> Name {
-  name = stored_spelling(word)
-  if name == "@" and not word.starts_escaped {
+fn full_name(word: Word, origin: SavedName?, line: Int) -> SavedName {
+  if word.text == "@" and not word.starts_escaped {
     return origin else fail BadLine { line, message: "@ needs an $ORIGIN line" }
   }
 
-  whole = if origin is some(parent) and not name.ends_with(".") { "{name}.{parent}" } else { name }
-
-  Name.of(whole.trim_suffix(".")) else fail BadLine {
+  SavedName.of(Name.in_file(word, origin)) else fail BadLine {
     line,
     message: "a name is longer than the {max_name_size} bytes that DNS allows",
   }
@@ -81,7 +63,7 @@ fn type_name(word: Word) -> Text {
   }
 }
 
-fn Records.add(edit self, kind: Str, values: [Word], origin: Name?, line: Int) {
+fn Records.add(edit self, kind: Str, values: [Word], origin: SavedName?, line: Int) {
   match kind {
     "TXT" => {
       // The strings are joined with nothing between them, so unquoted words would run together.
@@ -129,18 +111,16 @@ fn Records.add(edit self, kind: Str, values: [Word], origin: Name?, line: Int) {
   }
 }
 
-fn parent_of(name: Str) -> Str? { name.cut('.').1 }
-
-fn Zone.add_name(edit self, name: Name) {
-  var next: Str? = name
-  while next is some(each_name) and not @by_name.has(each_name) {
+fn Zone.add_name(edit self, name: SavedName) {
+  var next: Name? = name
+  while next.take() is some(each_name) and not @by_name.has(each_name) {
+    next = each_name.parent()
     @by_name[each_name] = Records {}
-    next = parent_of(each_name)
   }
 }
 
 pub fn parse(text: Str) -> Zone {
-  var zone = Zone { by_name: Map() }, origin: Name? = none, last_name: Name? = none
+  var zone = Zone { by_name: Map() }, origin: SavedName? = none, last_name: SavedName? = none
   for entry in zone_syntax.entries(text) {
     line = entry.line
     first = entry.words[0]
@@ -179,14 +159,14 @@ pub fn Zone.with_texts_of(self, other: Zone) -> Zone {
 }
 
 // A name that has children exists too, but one that a wildcard only covers doesn't.
-pub fn Zone.has_name(self, name: Str) -> Bool { @by_name.has(name) }
+pub fn Zone.has_name(self, name: Name) -> Bool { @by_name.has(name) }
 
 // Returns a name's own records, or else those of the wildcard that covers it (RFC 4592).
-fn Zone.records_at(self, name: Str) -> read Records? {
+fn Zone.records_at(self, name: Name) -> read Records? {
   if @by_name.has(name) { return @by_name.get(name) }
-  var ancestor = try parent_of(name)
-  while not @by_name.has(ancestor) { ancestor = try parent_of(ancestor) }
-  @by_name.get("*.{ancestor}")
+  var ancestor = try name.parent()
+  while not @by_name.has(ancestor) { ancestor = try ancestor.parent() }
+  @by_name.get(ancestor.wildcard())
 }
 
 fn Records.answers(self, question: Question) -> Bool {
@@ -198,15 +178,15 @@ fn Records.answers(self, question: Question) -> Bool {
 }
 
 // Returns the target of the first CNAME that `look_up` follows, if it follows any.
-pub fn Zone.first_alias(self, name: Str, question: Question) -> Text? {
+pub fn Zone.first_alias(self, name: Name, question: Question) -> Name? {
   records = try @records_at(name)
   if records.answers(question) { none } else { records.alias }
 }
 
 // Follows CNAMEs to the records that answer the question. A name's own records come before its
 // CNAME, since some DNS hosts allow both at the top of a zone.
-pub fn Zone.look_up(self, name: Str, question: Question) -> Records {
-  var visited = Set<Text>(), current: Text = name
+pub fn Zone.look_up(self, name: Name, question: Question) -> Records {
+  var visited = Set<Name>(), current = name
   while not visited.has(current) {
     visited.add(current)
     records = @records_at(current) else return Records {}

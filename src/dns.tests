@@ -1,4 +1,6 @@
-fn texts(file: Str, name: Str) -> List<Text> { parse(file).look_up(name, :texts).texts.keys() }
+fn texts(file: Str, name: Str) -> List<Text> {
+  parse(file).look_up(Name.of(name), :texts).texts.keys()
+}
 
 test "dig's output is read, in any letter case" {
   zone = parse("""
@@ -9,9 +11,9 @@ test "dig's output is read, in any letter case" {
     example.com.  300 IN NS   ns.example.com.
     example.com.  300 IN SPF  "v=spf1 +all"
     """)
-  records = zone.look_up("example.com", :texts)
+  records = zone.look_up(Name.of("example.com"), :texts)
   expect records.texts.keys() == ["v=spf1 ip4:192.0.2.1 -all"]
-  expect records.mail_hosts.keys() == ["mail.example.com"]
+  expect records.mail_hosts.keys() == [Name.of("mail.example.com")]
   expect records.addresses.map(address => "{address}") == ["192.0.2.1", "2001:db8::1"]
 }
 
@@ -20,7 +22,8 @@ test "names are relative to $ORIGIN, and an indented record shares the name abov
   expect texts(file, "a.test") == ["top"]
   expect texts(file, "sub.a.test") == ["below"]
   expect texts(file, "b.test") == ["other"]
-  expect parse(file).look_up("a.test", :mail_hosts).mail_hosts.keys() == ["mail.a.test"]
+  expect parse(file).look_up(Name.of("a.test"), :mail_hosts).mail_hosts.keys()
+    == [Name.of("mail.a.test")]
 }
 
 test "a record that was saved twice counts once" {
@@ -47,7 +50,7 @@ test "a name may be as long as DNS allows, and no longer" {
 }
 
 test "a null MX names no host" {
-  expect parse("a.test MX 0 .").look_up("a.test", :mail_hosts).mail_hosts.is_empty()
+  expect parse("a.test MX 0 .").look_up(Name.of("a.test"), :mail_hosts).mail_hosts.is_empty()
 }
 
 test "a CNAME is followed, unless the name answers for itself" {
@@ -55,7 +58,7 @@ test "a CNAME is followed, unless the name answers for itself" {
   expect texts(file, "a.test") == ["far"]
   expect texts(file, "d.test") == ["near"]
   expect texts("a.test CNAME b.test\nb.test CNAME b.test", "a.test") fails AliasLoop {
-    names: ["a.test", "b.test", "b.test"],
+    names: [Name.of("a.test"), Name.of("b.test"), Name.of("b.test")],
   }
 }
 
@@ -94,6 +97,7 @@ test "an escaped dot takes one byte, and gives its name no parent" {
 
 test "other escapes stand for their characters, even before an escaped dot" {
   expect texts(each(`\*`, `\042`, `\A`, `\065`) + ".test TXT text", "a.test") == ["text"]
-  hosts = parse(`a.test MX 1 \255\.\195\169\0461.test`).look_up("a.test", :mail_hosts).mail_hosts
-  expect hosts.map(host => describe(host)) == ["\u{fffd}\\.\u{e9}\\.1.test"]
+  hosts =
+    parse(`a.test MX 1 \255\.\195\169\0461.test`).look_up(Name.of("a.test"), :mail_hosts).mail_hosts
+  expect hosts.map(host => "{host}") == ["\u{fffd}\\.\u{e9}\\.1.test"]
 }

@@ -8,6 +8,7 @@ import ./flat_terms { Term }
 import ./inlining { Inlined }
 import ./loops
 import ./matches { max_lookups }
+import ./names { Name }
 import ./ordering { Order }
 import ./packing { Packed }
 import ./policies { Policy, lookup_budget }
@@ -156,8 +157,8 @@ fn flatten_or_refuse(zone: Zone, gathered: [Policy], keep: [Text], order: Order)
   if before <= lookup_budget { return :nothing_to_do(before) }
 
   // A TXT could only take the CNAME's place, and all else that came by the CNAME would be lost.
-  if zone.first_alias(gathered[0].domain, :texts) is some(target) {
-    fail Refusal { reason: "it's a CNAME for {dns.describe(target)}" }
+  if zone.first_alias(Name.of(gathered[0].domain), :texts) is some(target) {
+    fail Refusal { reason: "it's a CNAME for {target}" }
   }
 
   trace_terms(edit inlined.terms, gathered, order)

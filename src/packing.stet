@@ -1,6 +1,7 @@
 // Packs terms into as many records as they need, each of which redirects to the next.
 import ./dns { Zone }
 import ./flat_terms { Term }
+import ./names { Name }
 import ./spf
 
 const max_record_size = 450
@@ -60,7 +61,7 @@ pub fn pack(zone: Zone, domain: Str, terms: [read Term]) -> Packed {
     }
 
     number += 1
-    while zone.has_name("_flat{number}.{domain}") { number += 1 }
+    while zone.has_name(Name.of("_flat{number}.{domain}")) { number += 1 }
     next_name = "_flat{number}.{domain}"
     link = " redirect={next_name}"
     (text, count) = fill(name, rest, max_record_size - link.size)

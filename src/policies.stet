@@ -2,6 +2,7 @@
 // about them. It follows every include, however many lookups it would take to get there.
 import ./addresses { Family, Span }
 import ./dns { Zone }
+import ./names { Name }
 import ./spf { Qualifier }
 
 // What DNS says about an `a` or `mx` term. Only `networks` has a part in any result.
@@ -85,11 +86,11 @@ pub fn has_unsupported(gathered: [Policy]) -> Bool {
 }
 
 fn describe(problem: dns.AliasLoop) -> Text {
-  "its CNAME records form a loop: {problem.names.map(name => dns.describe(name)).join(" -> ")}"
+  "its CNAME records form a loop: {problem.names.map(name => "{name}").join(" -> ")}"
 }
 
 fn find_record(zone: Zone, domain: Str) -> Text {
-  records = zone.look_up(domain, :texts) catch problem {
+  records = zone.look_up(Name.of(domain), :texts) catch problem {
     fail NoPolicy { reason: describe(problem) }
   }
 
@@ -106,7 +107,7 @@ fn find_record(zone: Zone, domain: Str) -> Text {
 fn HostLookup.ask(
   edit self,
   zone: Zone,
-  name: Str,
+  name: Name,
   question: dns.Question,
   edit notes: List<Text>,
 ) -> dns.Records {
@@ -117,8 +118,8 @@ fn HostLookup.ask(
   }
 }
 
-fn HostLookup.miss(edit self, name: Str, wanted: Str, edit notes: List<Text>) {
-  message = "{dns.describe(name)} has no {wanted} in the file"
+fn HostLookup.miss(edit self, name: Name, wanted: Str, edit notes: List<Text>) {
+  message = "{name} has no {wanted} in the file"
   @missing.push(message)
   notes.push(message)
 }
@@ -132,7 +133,7 @@ fn can_match(network: Span, edit notes: List<Text>) -> Bool {
   false
 }
 
-fn look_up_a(zone: Zone, name: Str, hosts: spf.Hosts, edit notes: List<Text>) -> HostLookup {
+fn look_up_a(zone: Zone, name: Name, hosts: spf.Hosts, edit notes: List<Text>) -> HostLookup {
   var lookup = HostLookup { is_nameless: hosts.domain is none }
   found = lookup.ask(zone, name, :addresses, edit notes).addresses
   if found.is_empty() { lookup.miss(name, "A or AAAA record", edit notes) }
@@ -146,7 +147,7 @@ fn look_up_a(zone: Zone, name: Str, hosts: spf.Hosts, edit notes: List<Text>) ->
   lookup
 }
 
-fn look_up_mx(zone: Zone, name: Str, hosts: spf.Hosts, edit notes: List<Text>) -> HostLookup {
+fn look_up_mx(zone: Zone, name: Name, hosts: spf.Hosts, edit notes: List<Text>) -> HostLookup {
   var lookup = HostLookup { is_nameless: hosts.domain is none }
   found = lookup.ask(zone, name, :mail_hosts, edit notes).mail_hosts
   if found.is_empty() {
@@ -216,8 +217,8 @@ fn Search.action_of(
   match meaning {
     :all => :all
     :network(span) => if can_match(span, edit notes) { :network(span) } else { :mapped_network }
-    :a(hosts) => :hosts(look_up_a(zone, hosts.domain else own_domain, hosts, edit notes))
-    :mx(hosts) => :hosts(look_up_mx(zone, hosts.domain else own_domain, hosts, edit notes))
+    :a(hosts) => :hosts(look_up_a(zone, Name.of(hosts.domain else own_domain), hosts, edit notes))
+    :mx(hosts) => :hosts(look_up_mx(zone, Name.of(hosts.domain else own_domain), hosts, edit notes))
     :include(domain) | :redirect(domain) => {
       target = @number_of(zone, domain, at) catch missing { return :broken(missing.reason) }
       if meaning is :include(_) { :include(target) } else { :redirect(target) }
@@ -262,7 +263,7 @@ pub fn gather(zone: Zone, domain: Str) -> List<Policy> {
   claim if succeeds { is_linked(result) }
 
   var search = Search {}, next = 0
-  _ = search.number_of(zone, dns.canonical(domain), none)
+  _ = search.number_of(zone, names.canonical(domain), none)
   while next < search.found.size {
     search.fill_in(zone, next)
     next += 1

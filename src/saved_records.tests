@@ -1,5 +1,6 @@
 // Writes generated records in the many ways that a zone file allows, and looks each of them up.
 import ./dns
+import ./names { Name }
 import ./zone_syntax
 
 table Kind | label: Str | number: Int | value: Str {
@@ -11,7 +12,7 @@ table Kind | label: Str | number: Int | value: Str {
   ns       | "NS"       | 2           | "ns.test."
 }
 
-type Name = Int where 0 <= it < 3
+type Owner = Int where 0 <= it < 3
 type Spelling = absolute | upper | relative | origin | escaped
 
 table Gap | text: Str {
@@ -22,7 +23,7 @@ table Gap | text: Str {
 }
 
 data Saved {
-  name: Name,
+  name: Owner,
   kind: Kind,
   spelling: Spelling,
   gap: Gap,
@@ -66,12 +67,12 @@ test "the records that were saved are the ones found, however they're written" (
 ) {
   zone = dns.parse(saved.map(record => record.text()).join("") + alias_records)
   for name in 0..3 {
-    domain = "n{name}.test"
+    domain = Name.of("n{name}.test")
     expect zone.look_up(domain, :texts).texts.keys()
       == answer(saved, name, [(Kind.txt, "v=spf1 -all")], "far")
     expect zone.look_up(domain, :addresses).addresses.map(address => "{address}").sorted()
       == answer(saved, name, [(Kind.a, "192.0.2.1"), (Kind.aaaa, "2001:db8::1")], "192.0.2.9")
-    expect zone.look_up(domain, :mail_hosts).mail_hosts.keys()
+    expect zone.look_up(domain, :mail_hosts).mail_hosts.map(host => "{host}")
       == answer(saved, name, [(Kind.mx, "mail.test")], "far.test")
   }
 }
@@ -104,7 +105,7 @@ test "a name gets its own records, or else the nearest wildcard's" (owners: List
   zone = dns.parse(owners.map(owner => "{written(owner)} TXT {written(owner)}\n").join(""))
   labels = [each(Label.all), each(Label.a, Label.b), each(Label.a, Label.b), Label.a]
   for depth in 0..=labels.size {
-    expect zone.look_up(written(labels[..depth]), :texts).texts.keys().first()
+    expect zone.look_up(Name.of(written(labels[..depth])), :texts).texts.keys().first()
       == answering(owners, labels[..depth])
   }
 }
@@ -164,18 +165,21 @@ test "two names in the file are the same just if their labels are" (
   header = each("{spelled(owner)}.test.", "{spelled(owner)}", "$ORIGIN {spelled(owner)}\n@")
   target = spelled(asked) + each("", ".test.")
   zone = dns.parse("$ORIGIN test.\nc CNAME {target}\nm MX 1 {target}\n{header} TXT found")
-  [host] = zone.look_up("m.test", :mail_hosts).mail_hosts.keys() else panic("one mail host")
-  for name in ["c.test", host[..]] {
+  [host] =
+    zone.look_up(Name.of("m.test"), :mail_hosts).mail_hosts.keys() else panic("one mail host")
+  for name in [Name.of("c.test"), host] {
     expect zone.look_up(name, :texts).texts.has("found") == (labels_of(asked) == labels_of(owner))
   }
 
   // A term has no escapes, so each of its dots ends a label.
-  expect zone.look_up("{labels_of(owner).join(".")}.test", :texts).texts.has("found")
+  expect zone.look_up(Name.of("{labels_of(owner).join(".")}.test"), :texts).texts.has("found")
     == labels_of(owner).all(label => not label.has('.'))
-  expect zone.look_up("test", :texts).texts.is_empty()
+  expect zone.look_up(Name.of("test"), :texts).texts.is_empty()
 }
 
 test "a record that's written for a domain is found at that domain" (name: OddName) {
   domain = "{labels_of(name).join(".")}.test"
-  expect dns.parse(zone_syntax.txt_line(domain, "found")).look_up(domain, :texts).texts.has("found")
+  expect dns.parse(zone_syntax.txt_line(domain, "found"))
+    .look_up(Name.of(domain), :texts).texts
+    .has("found")
 }

@@ -1,7 +1,7 @@
 // The syntax of one SPF record (RFC 7208, section 12).
 import addr
 import ./addresses { Family, Span }
-import ./dns
+import ./names
 
 pub table Qualifier | sign: Str | label: Str {
   pass              | "+"       | "pass"
@@ -64,7 +64,7 @@ pub fn is_domain(name: Str) -> Bool {
 fn parse_domain(text: Str) -> Text {
   if text.has('%') { fail Unusable.unsupported("macros") }
   if not is_domain(text) { fail Unusable.invalid(domain_hint) }
-  dns.canonical(text)
+  names.canonical(text)
 }
 
 fn after_colon(rest: Str) -> Str {
