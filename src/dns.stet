@@ -22,6 +22,10 @@ pub type Zone { by_name: Map<SavedName, Records> }
 // `names` is the CNAME chain, which ends with the first name that's repeated.
 pub data AliasLoop { names: List<Name> }
 
+pub fn AliasLoop.message(self) -> Text {
+  "its CNAME records form a loop: {@names.map(name => "{name}").join(" -> ")}"
+}
+
 pub type Question = texts | addresses | mail_hosts
 
 // These are listed so that a mistyped TXT is refused, and not skipped. Receivers stopped asking for

@@ -87,7 +87,7 @@ fn Walk.visit(edit self, step: Step) {
     :broken(_) => "  [broken]"
     :unsupported(_) => "  [unsupported]"
     :invalid(_) => "  [invalid]"
-    :all | :network(_) | :modifier | :mapped_network => ""
+    :all | :network(_) | :modifier | :mapped_network(_) => ""
   }
 
   @add_line(is_counted, "{step.text}{remark}")

@@ -27,7 +27,7 @@ pub data Term {
 fn kind_of(step: Step) -> Kind {
   match step.action {
     :network(network) => :network(network)
-    :mapped_network => :network(none)
+    :mapped_network(_) => :network(none)
     :hosts(_) | :include(_) => :untraced
     :all | :redirect(_) | :broken(_) | :unsupported(_) | :invalid(_) | :modifier => :opaque
   }

@@ -118,8 +118,8 @@ fn networks_text(count: Int) -> Text { count.with_noun("network", "networks") }
 fn Plan.warnings(self, gathered: [Policy]) -> List<Text> {
   var lines = Set<Text>()
   for made in @replacements {
-    for message in matches.missing(gathered, made.term.step(gathered)) {
-      lines.add("; warning: {printf.replace_control_chars(message)}")
+    for trouble in matches.missing(gathered, made.term.step(gathered)) {
+      lines.add("; warning: {printf.replace_control_chars(trouble.message())}")
     }
   }
 

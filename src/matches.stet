@@ -3,6 +3,7 @@
 // These follow every include each time it comes up, so the policies must have no loop, and take no
 // more than `max_lookups` in all.
 import ./addresses { Family, Span }
+import ./host_lookups { Trouble }
 import ./policies { Policy, Step }
 import ./receiver { Rules }
 
@@ -19,9 +20,12 @@ pub fn leads_to_unsupported(gathered: [Policy], step: Step) -> Bool {
   gathered[target].steps.any(inner => leads_to_unsupported(gathered, inner))
 }
 
-// Returns the warnings of all that the file lacks for the step, and so `networks` leaves out.
-pub fn missing(gathered: [Policy], step: Step) -> List<Text> {
-  if step.action is :hosts(found) { return found.missing }
+// Returns all that the file lacks for the step, and so `networks` leaves out.
+pub fn missing(gathered: [Policy], step: Step) -> List<Trouble> {
+  if step.action is :hosts(found) {
+    return found.troubles.filter(trouble => trouble is :no_address(_) | :no_mail_host(_))
+  }
+
   target = step.action.target() else return []
   gathered[target].steps.flat_map(inner => missing(gathered, inner))
 }

@@ -1,19 +1,10 @@
 // Gathers every policy that a domain leads to, and replaces each term's names with what DNS says
 // about them. It follows every include, however many lookups it would take to get there.
-import ./addresses { Family, Span }
+import ./addresses { Span }
 import ./dns { Zone }
+import ./host_lookups { HostLookup, Trouble }
 import ./names { Name }
 import ./spf { Qualifier }
-
-// What DNS says about an `a` or `mx` term. Only `networks` has a part in any result.
-pub data HostLookup {
-  is_nameless: Bool = false,  // the term has no name, and so is about its policy's domain
-  networks: List<Span> = [],
-  empty_for: List<Family> = [],  // the senders for whom the term's own name has nothing
-  has_many_hosts: Bool = false,  // more than an mx may have
-  has_alias_loop: Bool = false,  // at the term's own name, or at a mail host's
-  missing: List<Text> = [],      // the warnings of names whose records the file lacks
-}
 
 // What a term does. A policy's number is its index in the list that `gather` returns.
 pub type Action =
@@ -25,8 +16,8 @@ pub type Action =
   | broken(reason: Text)  // an include or a redirect that has no policy to go to
   | unsupported(feature: Text)
   | invalid(reason: Text)
-  | modifier        // such as exp=, which never changes a result
-  | mapped_network  // an ip6 that no sender can be in
+  | modifier              // such as exp=, which never changes a result
+  | mapped_network(Span)  // an ip6 that no sender can be in
 
 pub data Step { text: Text, qualifier: Qualifier, action: Action }
 pub data Position { policy: Size, step: Size }
@@ -39,10 +30,10 @@ pub data Policy {
   record: Text = "",  // as it's published
   steps: List<Step> = [],
   unread: List<spf.Term> = [],
-  idle: List<Text> = [],        // its modifiers and unread terms, as they're written
-  first_invalid: Text? = none,  // of all its terms, in the order that they're written
-  warnings: List<Warning> = [],
-  reached_by: Position? = none,  // the last step of the shortest chain that leads here
+  idle: List<Text> = [],              // its modifiers and unread terms, as they're written
+  idle_warnings: List<Warning> = [],  // about those
+  first_invalid: Text? = none,        // of all its terms, in the order that they're written
+  reached_by: Position? = none,       // the last step of the shortest chain that leads here
 }
 
 pub data NoPolicy { reason: Text }
@@ -50,19 +41,34 @@ pub data NoPolicy { reason: Text }
 // These are from RFC 7208, section 4.6.4.
 pub const lookup_budget = 10
 pub const max_empty_lookups = 2
-const max_mail_hosts = 10
 
 // ptr, exists and macros only appear in terms that need a lookup.
 pub fn Action.costs_lookup(self) -> Bool {
   match self {
     :hosts(_) | :include(_) | :redirect(_) | :broken(_) | :unsupported(_) => true
-    :all | :network(_) | :invalid(_) | :modifier | :mapped_network => false
+    :all | :network(_) | :invalid(_) | :modifier | :mapped_network(_) => false
   }
 }
 
 // Returns the policy that an include or a redirect leads to.
 pub fn Action.target(self) -> Size? {
   if self is :include(policy) | :redirect(policy) { policy } else { none }
+}
+
+fn Action.troubles(self) -> List<Trouble> {
+  if self is :mapped_network(network) { return [:mapped(network)] }
+  if self is :hosts(found) { found.troubles } else { [] }
+}
+
+pub fn Policy.warnings(self) -> List<Warning> {
+  var found = List<Warning>()
+  for step in @steps {
+    for trouble in step.action.troubles() {
+      found.push(Warning { term: step.text, message: trouble.message() })
+    }
+  }
+
+  found + @idle_warnings
 }
 
 // The step at this position is an include or a redirect of the policy `target`.
@@ -85,13 +91,9 @@ pub fn has_unsupported(gathered: [Policy]) -> Bool {
   gathered.any(policy => policy.steps.any(step => step.action is :unsupported(_)))
 }
 
-fn describe(problem: dns.AliasLoop) -> Text {
-  "its CNAME records form a loop: {problem.names.map(name => "{name}").join(" -> ")}"
-}
-
 fn find_record(zone: Zone, domain: Str) -> Text {
   records = zone.look_up(Name.of(domain), :texts) catch problem {
-    fail NoPolicy { reason: describe(problem) }
+    fail NoPolicy { reason: problem.message() }
   }
 
   match records.texts.keys().filter(text => spf.is_record(text))[..] {
@@ -101,75 +103,6 @@ fn find_record(zone: Zone, domain: Str) -> Text {
       reason: "{domain} has {several.size} SPF records, and may have only one",
     }
   }
-}
-
-// Looks up a name for an `a` or `mx` term, for which finding nothing only means no match.
-fn HostLookup.ask(
-  edit self,
-  zone: Zone,
-  name: Name,
-  question: dns.Question,
-  edit notes: List<Text>,
-) -> dns.Records {
-  zone.look_up(name, question) catch problem {
-    @has_alias_loop = true
-    notes.push(describe(problem))
-    dns.Records {}
-  }
-}
-
-fn HostLookup.miss(edit self, name: Name, wanted: Str, edit notes: List<Text>) {
-  message = "{name} has no {wanted} in the file"
-  @missing.push(message)
-  notes.push(message)
-}
-
-// Only ip4 terms and A records can match an IPv4-mapped sender (RFC 7208, section 5).
-fn can_match(network: Span, edit notes: List<Text>) -> Bool {
-  if not network.is_mapped() { return true }
-  notes.push(
-    "{network.describe()} matches nobody, because receivers check an IPv4-mapped address as IPv4"
-  )
-  false
-}
-
-fn look_up_a(zone: Zone, name: Name, hosts: spf.Hosts, edit notes: List<Text>) -> HostLookup {
-  var lookup = HostLookup { is_nameless: hosts.domain is none }
-  found = lookup.ask(zone, name, :addresses, edit notes).addresses
-  if found.is_empty() { lookup.miss(name, "A or AAAA record", edit notes) }
-  networks = found.map(address => {
-    Span.around(address, if address is :v4(_) { hosts.v4_prefix } else { hosts.v6_prefix })
-  })
-
-  // A record that matches nobody is still found.
-  lookup.empty_for = Family.all.filter(family => networks.all(network => network.family != family))
-  lookup.networks = networks.filter(network => can_match(network, edit notes))
-  lookup
-}
-
-fn look_up_mx(zone: Zone, name: Name, hosts: spf.Hosts, edit notes: List<Text>) -> HostLookup {
-  var lookup = HostLookup { is_nameless: hosts.domain is none }
-  found = lookup.ask(zone, name, :mail_hosts, edit notes).mail_hosts
-  if found.is_empty() {
-    lookup.empty_for = Family.all
-    lookup.miss(name, "mail host", edit notes)
-  }
-
-  if found.size > max_mail_hosts {
-    lookup.has_many_hosts = true
-    notes.push(
-      "{name} has {found.size} mail hosts, and receivers may reject more than {max_mail_hosts}"
-    )
-  }
-
-  for host in found {
-    of_host = look_up_a(zone, host, hosts, edit notes)
-    if of_host.has_alias_loop { lookup.has_alias_loop = true }
-    lookup.networks.append(of_host.networks)
-    lookup.missing.append(of_host.missing)
-  }
-
-  lookup
 }
 
 fn unread_warning(zone: Zone, term: spf.Term) -> Warning {
@@ -199,13 +132,7 @@ fn Search.number_of(edit self, zone: Zone, domain: Str, reached_by: Position?) -
   @found.size - 1
 }
 
-fn Search.action_of(
-  edit self,
-  zone: Zone,
-  meaning: spf.Meaning,
-  at: Position,
-  edit notes: List<Text>,
-) -> Action {
+fn Search.action_of(edit self, zone: Zone, meaning: spf.Meaning, at: Position) -> Action {
   claim identical(@found, old @found)
     or (@found.size == (old @found).size + 1
       and identical(@found[..@found.size - 1], old @found)
@@ -216,9 +143,9 @@ fn Search.action_of(
   own_domain = @found[at.policy].domain
   match meaning {
     :all => :all
-    :network(span) => if can_match(span, edit notes) { :network(span) } else { :mapped_network }
-    :a(hosts) => :hosts(look_up_a(zone, Name.of(hosts.domain else own_domain), hosts, edit notes))
-    :mx(hosts) => :hosts(look_up_mx(zone, Name.of(hosts.domain else own_domain), hosts, edit notes))
+    :network(span) => if span.is_mapped() { :mapped_network(span) } else { :network(span) }
+    :a(hosts) => :hosts(host_lookups.look_up_a(zone, hosts, own_domain))
+    :mx(hosts) => :hosts(host_lookups.look_up_mx(zone, hosts, own_domain))
     :include(domain) | :redirect(domain) => {
       target = @number_of(zone, domain, at) catch missing { return :broken(missing.reason) }
       if meaning is :include(_) { :include(target) } else { :redirect(target) }
@@ -242,19 +169,16 @@ fn Search.fill_in(edit self, zone: Zone, number: Size) {
     invariant is_linked(@found) and is_unfilled_from(@found, number + 1)
     invariant number < @found.size and @found[number].steps.size == index
 
-    var notes = List<Text>()
-    action = @action_of(zone, term.meaning, Position { policy: number, step: index }, edit notes)
-    edit policy = @found[number]
-    policy.steps.push(Step { text: term.text, qualifier: term.qualifier, action })
-    policy.warnings.append(notes.map(message => Warning { term: term.text, message }))
+    action = @action_of(zone, term.meaning, Position { policy: number, step: index })
+    @found[number].steps.push(Step { text: term.text, qualifier: term.qualifier, action })
   }
 
   // An invalid term is a problem even here, and is reported as one.
   unread_terms = record.unread.filter(term => term.meaning is not :other_modifier | :invalid(_))
-  @found[number].warnings.append(unread_terms.map(term => unread_warning(zone, term)))
-  @found[number].warnings.append(modifier_warnings(record))
-  @found[number].first_invalid = record.first_invalid
+  @found[number].idle_warnings =
+    unread_terms.map(term => unread_warning(zone, term)) + modifier_warnings(record)
   @found[number].idle = record.idle_terms()
+  @found[number].first_invalid = record.first_invalid
   @found[number].unread = record.unread
 }
 

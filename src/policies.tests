@@ -6,7 +6,7 @@ fn networks(step: Step) -> List<Text> {
 }
 
 fn warnings(policy: Policy) -> List<Text> {
-  policy.warnings.map(warning => "{warning.term}: {warning.message}")
+  policy.warnings().map(warning => "{warning.term}: {warning.message}")
 }
 
 test "each policy is gathered once, by its shortest chain" {
@@ -74,7 +74,7 @@ test "an mx with more than ten hosts gets a warning" {
   hosts = List.filled_by(host_count, n => "a.test MX 1 m{n}.a.test")
   policy = policies_of(["a.test mx", "*.a.test A 192.0.2.1"] + hosts.map(line => line[..]))[0]
   expect networks(policy.steps[0]).size == host_count
-  expect policy.warnings.size == host_count - 10
+  expect policy.warnings().size == host_count - 10
 }
 
 test "a dot inside a label is shown with its backslash" {

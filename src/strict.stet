@@ -160,9 +160,9 @@ pub fn first_stop(gathered: [Policy], part: Part) -> Stop? {
     }
 
     :hosts(found) = step.action else continue
-    reason: Reason = if found.has_many_hosts {
+    reason: Reason = if found.troubles.any(trouble => trouble is :many_hosts(_, _)) {
       :many_hosts
-    } else if found.has_alias_loop {
+    } else if found.troubles.any(trouble => trouble is :alias_loop(_)) {
       :alias_loop
     } else if third_empty == index {
       :third_empty

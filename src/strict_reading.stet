@@ -48,8 +48,8 @@ pub spec fn holds_of_lookup(
     and reading.step_at(gathered, lookups[index])?.action is some(:hosts(found))
     and match reason {
       :invalid_term => false
-      :many_hosts => found.has_many_hosts
-      :alias_loop => found.has_alias_loop
+      :many_hosts => any trouble in found.troubles { trouble is :many_hosts(_, _) }
+      :alias_loop => any trouble in found.troubles { trouble is :alias_loop(_) }
       :third_empty => is_third_empty(gathered, family, lookups, index)
     }
 }
