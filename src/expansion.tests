@@ -1,9 +1,7 @@
-import ./fixtures { policies_of }
+import ./fixtures { doubled_includes, policies_of }
 
-// Each of these policies includes the next one twice.
 fn doubling(levels: Int) -> Expansion {
-  lines = List.filled_by(levels, n => "p{n}.test include:p{n + 1}.test include:p{n + 1}.test")
-  expand(policies_of(lines.map(line => line[..]) + ["p{levels}.test"[..]]))
+  expand(policies_of(doubled_includes(levels) + ["p{levels}.test"]))
 }
 
 test "included policies are shown under their terms, with the lookups numbered" {
@@ -57,9 +55,8 @@ test "a count that doesn't fit isn't given" {
 }
 
 test "a small policy keeps its own cost after the count has stopped fitting" {
-  lines = List.filled_by(70, n => "p{n}.test include:p{n + 1}.test include:p{n + 1}.test")
-  top = ["a.test include:p0.test include:b.test include:b.test"[..], "b.test a mx"]
-  expect expand(policies_of(top + lines.map(line => line[..]))).lines.last()
+  top: List<Text> = ["a.test include:p0.test include:b.test include:b.test", "b.test a mx"]
+  expect expand(policies_of(top + doubled_includes(70))).lines.last()
     == "many!   include:b.test  [shown above, with 2 more lookups inside]"
 }
 
@@ -71,10 +68,10 @@ test "what a repeat costs doesn't depend on what came before it" (
   own: Count,
   repeats: Count,
 ) {
-  lines = List.filled_by(levels, n => "p{n}.test include:p{n + 1}.test include:p{n + 1}.test")
+  lines = doubled_includes(levels)
     + ["b.test {"a ".repeat(own)} {"include:c.test ".repeat(repeats)}", "c.test a mx"]
   top = "a.test {"a ".repeat(10)} include:p0.test include:b.test include:b.test"
   inside = (own + 3 * repeats).with_noun("more lookup", "more lookups")
-  expect expand(policies_of([top[..]] + lines.map(line => line[..]))).lines.last() is some(line)
+  expect expand(policies_of([top] + lines)).lines.last() is some(line)
     and line.ends_with("include:b.test  [shown above, with {inside} inside]")
 }

@@ -6,7 +6,7 @@ import ./main
 // The zone also has h1.test to h6.test, at 198.51.100.1 to 198.51.100.6.
 fn expect_run(arguments: Str, lines: [Text], expected: CommandResult) {
   hosts = List.filled_by(6, index => "h{index + 1}.test A 198.51.100.{index + 1}")
-  input = fixtures.zone_file((lines + hosts).map(line => line[..]))
+  input = fixtures.zone_file(lines + hosts)
   scenarios.run(main.main, autostart: false, () => {
     expect run_command(arguments, input: input) == expected
   })

@@ -1,12 +1,13 @@
 import ./fixtures
 
-const chain: List<Text> = [
-  "d.test redirect=r.test exp=why.test a ip6:::ffff:192.0.2.1",
-  "r.test reDirect=S.test. -mx",
-  "s.test ra=x redirect=gone.test rp=y ~all mx rr=z",
-]
+fn chain_policies() -> List<Policy> {
+  fixtures.policies_of([
+    "d.test redirect=r.test exp=why.test a ip6:::ffff:192.0.2.1",
+    "r.test reDirect=S.test. -mx",
+    "s.test ra=x redirect=gone.test rp=y ~all mx rr=z",
+  ])
+}
 
-fn chain_policies() -> List<Policy> { fixtures.policies_of(chain.map(line => line[..])) }
 fn inlined_chain(keep: [Text]) -> Inlined { inline_redirects(chain_policies(), keep) }
 
 fn Inlined.described(self, gathered: [Policy]) -> List<Text> {

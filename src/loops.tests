@@ -1,6 +1,6 @@
 import ./fixtures { policies_of }
 
-fn described(lines: [Str], limit: Size? = none) -> List<Text> {
+fn described(lines: [Text], limit: Size? = none) -> List<Text> {
   gathered = policies_of(lines)
   find(gathered, limit).chains.map(chain => chains.describe(gathered, chain))
 }
@@ -28,12 +28,12 @@ test "a policy that's reached twice isn't a loop, and nor is a term that's never
 
 test "the limit is for each tangle" {
   everyone = "include:b.test include:c.test include:d.test"
-  lines = [
-    "a.test include:b.test include:z.test"[..],
-    "b.test {everyone}"[..],
-    "c.test {everyone}"[..],
-    "d.test {everyone}"[..],
-    "z.test include:z.test"[..],
+  lines: List<Text> = [
+    "a.test include:b.test include:z.test",
+    "b.test {everyone}",
+    "c.test {everyone}",
+    "d.test {everyone}",
+    "z.test include:z.test",
   ]
   expect described(lines).size == 9
   expect described(lines, 2).size == 3
@@ -66,7 +66,7 @@ test "every loop is found once, and its chain is real" (
       + edges.filter(edge => edge.0 == node).map(edge => " include:p{edge.1}.test").join("")
   })
 
-  gathered = policies_of(lines.map(line => line[..]))
+  gathered = policies_of(lines)
   var expected = List<List<Int>>(), found = List<List<Int>>()
   for node in 0..6 {
     if gathered.any(policy => policy.domain == "p{node}.test") {

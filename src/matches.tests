@@ -1,7 +1,7 @@
 import ./fixtures
 
 // Returns the networks of the first line's first term.
-fn networks_of(lines: [Str]) -> Text {
+fn networks_of(lines: [Text]) -> Text {
   gathered = fixtures.policies_of(lines)
   networks(gathered, gathered[0].steps[0]).map(network => network.describe()).join(" ")
 }
@@ -27,7 +27,7 @@ test "only a term that's read makes an include lead to an unsupported one" {
 
 test "a term's hosts are sorted and joined, whatever its qualifier" {
   expect networks_of([
-    "d.test {each("", "-")}mx/31"[..],
+    "d.test {each("", "-")}mx/31",
     "d.test MX 1 h.test",
     "h.test AAAA 2001:db8::1",
     "h.test A 192.0.2.9",
@@ -48,7 +48,7 @@ test "an include matches just the addresses that its policy passes" {
 }
 
 test "an include is read past the budget" {
-  expect networks_of(["d.test include:b.test", "b.test {"a ".repeat(99)}ip4:192.0.2.1"[..]])
+  expect networks_of(["d.test include:b.test", "b.test {"a ".repeat(99)}ip4:192.0.2.1"])
     == "192.0.2.1"
 }
 

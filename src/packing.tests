@@ -5,7 +5,7 @@ import ./inlining
 fn filler(size: Int) -> Text { "exists:{"x".repeat(size - 7)}" }
 
 fn terms_of(home: Str, written: Str) -> List<Term> {
-  inlining.inline_redirects(fixtures.policies_of(["{home} {written}"[..]]), []).terms
+  inlining.inline_redirects(fixtures.policies_of(["{home} {written}"]), []).terms
 }
 
 fn packed(terms: [Term], file: Str = "") -> Packed {

@@ -72,7 +72,7 @@ test "a host behind a loop of CNAMEs matches nobody, and the warning says why" {
 test "an mx with more than ten hosts gets a warning" {
   host_count = each(10, 11)
   hosts = List.filled_by(host_count, n => "a.test MX 1 m{n}.a.test")
-  policy = policies_of(["a.test mx", "*.a.test A 192.0.2.1"] + hosts.map(line => line[..]))[0]
+  policy = policies_of(["a.test mx", "*.a.test A 192.0.2.1"] + hosts)[0]
   expect networks(policy.steps[0]).size == host_count
   expect policy.warnings().size == host_count - 10
 }

@@ -28,7 +28,7 @@ fn Holdings.text(self, owner: Owner) -> Text {
 
 fn zone_file(holdings: [Holdings]) -> Text {
   Owner.all.map(owner => holdings[Int(owner)].text(owner)).join("")
-    + fixtures.zone_file(["b.test {"a ".repeat(9)}-all"[..], "b.test A 203.0.113.1"])
+    + fixtures.zone_file(["b.test {"a ".repeat(9)}-all", "b.test A 203.0.113.1"])
 }
 
 test "published records change no result, however the domain came by its policy" (

@@ -1,14 +1,14 @@
 import addr
 import ./fixtures { policies_of }
 
-fn verdict_for(ip: Str, lines: [Str], rules: Rules = Rules {}) -> Verdict {
+fn verdict_for(ip: Str, lines: [Text], rules: Rules = Rules {}) -> Verdict {
   address = Address.of(addr.parse(ip) else panic("a valid address"))
   trace(policies_of(lines), rules, address.family.everything())
       .first_where(range => range.span.last >= address.number)?.verdict
     else panic("every address is in a range")
 }
 
-fn result_for(ip: Str, lines: [Str], rules: Rules = Rules {}) -> (Outcome, Int) {
+fn result_for(ip: Str, lines: [Text], rules: Rules = Rules {}) -> (Outcome, Int) {
   verdict = verdict_for(ip, lines, rules)
   (verdict.outcome, verdict.lookups)
 }
@@ -18,24 +18,24 @@ fn spend(count: Int) -> Text { "a ".repeat(count) }
 
 test "the tenth lookup is allowed, free terms after it are read, and the eleventh fails" {
   policy = "a.test {spend(9)} a:ten.test ip4:192.0.2.2 ip6:2001:db8::/32 a:eleven.test -all"
-  lines = [policy[..], "ten.test A 192.0.2.1", "eleven.test A 192.0.2.3"]
+  lines: List<Text> = [policy, "ten.test A 192.0.2.1", "eleven.test A 192.0.2.3"]
   expect result_for(each("192.0.2.1", "192.0.2.2", "2001:db8::5"), lines) == (:matched(:pass), 10)
   expect result_for(each("192.0.2.3", "0.0.0.0", "::"), lines) == (:out_of_lookups, 11)
 }
 
 test "nothing later in the policy fails an address that has matched" {
   later = each(spend(11), "include:gone.test", "include:a.test", "ptr", "oops", "-all")
-  lines = ["a.test include:b.test {later}"[..], "b.test ip4:192.0.2.1 {later}"[..]]
+  lines: List<Text> = ["a.test include:b.test {later}", "b.test ip4:192.0.2.1 {later}"]
   expect result_for("192.0.2.1", lines) == (:matched(:pass), 1)
 }
 
 test "a match stands when a policy that's only included after it changes" {
   later = each("-all", spend(11), "include:gone.test", "include:a.test", "redirect=c.test", "oops")
-  lines = [
-    "a.test include:b.test include:later.test"[..],
+  lines: List<Text> = [
+    "a.test include:b.test include:later.test",
     "b.test include:c.test include:later.test",
     "c.test ip4:192.0.2.1 include:later.test",
-    "later.test {later}"[..],
+    "later.test {later}",
   ]
   verdict = verdict_for("192.0.2.1", lines[..each(3, 4)])
   expect (verdict.outcome, verdict.lookups) == (:matched(:pass), 2)
@@ -43,7 +43,7 @@ test "a match stands when a policy that's only included after it changes" {
 }
 
 test "nested includes share the budget, and a policy that's reached twice costs twice" {
-  lines = [
+  lines: List<Text> = [
     "a.test include:b.test include:c.test ip4:192.0.2.1 a -all",
     "b.test include:shared.test",
     "c.test include:shared.test",
@@ -54,13 +54,16 @@ test "nested includes share the budget, and a policy that's reached twice costs 
 }
 
 test "an address that an include turns down leaves it early, and saves its lookups" {
-  lines = ["a.test include:b.test a ip4:192.0.2.0/24"[..], "b.test -ip4:192.0.2.1 {spend(9)}"[..]]
+  lines: List<Text> = [
+    "a.test include:b.test a ip4:192.0.2.0/24",
+    "b.test -ip4:192.0.2.1 {spend(9)}",
+  ]
   expect result_for("192.0.2.1", lines) == (:matched(:pass), 2)
   expect result_for("192.0.2.2", lines) == (:out_of_lookups, 11)
 }
 
 test "an include gives its own sign, and a redirect gives its policy's result" {
-  lines = [
+  lines: List<Text> = [
     "a.test redirect=c.test ~include:b.test",
     "b.test ip4:192.0.2.1",
     "c.test -ip4:192.0.2.2",
@@ -78,12 +81,12 @@ test "an error inside an include ends the check, with the chain that led there" 
     ("oops", Outcome.invalid, 1),
   )
   chain = [Position { policy: 0, step: 1 }, Position { policy: 1, step: 0 }]
-  expect verdict_for("192.0.2.1", ["a.test ip6::: include:b.test all"[..], "b.test {term}"[..]])
+  expect verdict_for("192.0.2.1", ["a.test ip6::: include:b.test all", "b.test {term}"])
     == Verdict { outcome, lookups, chain }
 }
 
 test "other rules say what would happen with more lookups, or past an unsupported term" {
-  lines = ["a.test {spend(10)} ptr ip4:192.0.2.1"[..]]
+  lines: List<Text> = ["a.test {spend(10)} ptr ip4:192.0.2.1"]
   expect result_for("192.0.2.1", lines) == (:out_of_lookups, 11)
   expect result_for("192.0.2.1", lines, Rules { budget: 11 }) == (:undecided, 11)
   expect result_for("192.0.2.1", lines, Rules { budget: 11, skips_unsupported: true })

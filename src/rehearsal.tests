@@ -1,10 +1,7 @@
 import ./fixtures
 
 fn keeps(before: Str, after: Str) -> Bool {
-  keeps_results(
-    fixtures.policies_of(["d.test {before}"[..]]),
-    fixtures.policies_of(["d.test {after}"[..]]),
-  )
+  keeps_results(fixtures.policies_of(["d.test {before}"]), fixtures.policies_of(["d.test {after}"]))
 }
 
 test "policies agree if each address has the same result, however it's reached" {

@@ -1,6 +1,6 @@
 import ./fixtures { policies_of }
 
-fn report_on(lines: [Str], is_full: Bool = false) -> Report {
+fn report_on(lines: [Text], is_full: Bool = false) -> Report {
   on_policy(policies_of(lines), is_full)
 }
 
@@ -26,7 +26,7 @@ test "the status says whether anything is wrong" {
     ("include:a.test", Status.faulty),
     ("-all oops", Status.faulty),
   )
-  expect report_on(["a.test {terms}"[..]]).status == status
+  expect report_on(["a.test {terms}"]).status == status
 }
 
 test "a loop says where it leads back to" {
@@ -40,9 +40,9 @@ test "a loop says where it leads back to" {
 test "a report that leaves loops out says so, and the full one has them all" {
   everyone = List.filled_by(6, n => "include:p{n}.test").join(" ")
   lines = List.filled_by(6, n => "p{n}.test {everyone}")
-  brief = report_on(lines.map(line => line[..])).text()
+  brief = report_on(lines).text()
   expect brief.contains("Found 100 loops.\n  There are more loops")
-  full = report_on(lines.map(line => line[..]), is_full: true).text()
+  full = report_on(lines, is_full: true).text()
   expect full.contains("Found 415 loops.") and not full.contains("There are more loops")
 }
 
@@ -58,7 +58,7 @@ test "the summary and the status say who runs out of lookups" {
       Status.undecided,
     ),
   )
-  report = report_on(["a.test {terms}"[..]])
+  report = report_on(["a.test {terms}"])
   expect report.lines.has("  {summary}") and report.status == status
 }
 
@@ -68,7 +68,7 @@ test "the summary doesn't say that nobody runs out when addresses enter a loop" 
 }
 
 test "the gaps between networks take one line, except in the full report" {
-  lines = ["a.test ip4:192.0.2.0/24 -all"]
+  lines: List<Text> = ["a.test ip4:192.0.2.0/24 -all"]
   expect report_on(lines).text().ends_with("""
     Addresses that get an answer within the budget
       192.0.2.0/24
@@ -98,13 +98,12 @@ test "the total is exact only if every term could be followed" {
     ("include:gone.test", "at least 2"),
     (`include:%{d}.test`, "at least 2"),
   )
-  expect report_on(["a.test a {term}"[..]]).lines[1]
+  expect report_on(["a.test a {term}"]).lines[1]
     == "  Reading the whole policy takes {total} lookups. A receiver allows 10."
 }
 
 test "a total that's too large to count isn't given as a number" {
-  lines = List.filled_by(70, n => "p{n}.test include:p{n + 1}.test include:p{n + 1}.test")
-  expect report_on(lines.map(line => line[..])).lines[1]
+  expect report_on(fixtures.doubled_includes(70)).lines[1]
     == "  Reading the whole policy takes too many lookups to count. A receiver allows 10."
 }
 
@@ -124,8 +123,8 @@ test "an IPv4-mapped address in a policy authorizes nobody, and gets a warning" 
     ("a", "::ffff:192.0.2.1"),
     ("mx//120", "::ffff:192.0.2.0/120"),
   )
-  text = report_on(["a.test {term} -all"[..], "a.test AAAA ::ffff:192.0.2.1", "a.test MX 1 a.test"])
-    .text()
+  text =
+    report_on(["a.test {term} -all", "a.test AAAA ::ffff:192.0.2.1", "a.test MX 1 a.test"]).text()
   expect not text.contains("pass after")
   expect text.contains("""
     Warnings
@@ -136,7 +135,7 @@ test "an IPv4-mapped address in a policy authorizes nobody, and gets a warning" 
 
 test "a macro in a modifier is reported as unsupported, and leaves the results alone" {
   term = `exp=why.%{d}`
-  report = report_on([each("a.test -all {term}", "a.test {term} -all")[..]])
+  report = report_on([each("a.test -all {term}", "a.test {term} -all")])
   expect report.status == :sound
   expect report.text().contains("""
     Warnings
@@ -146,7 +145,7 @@ test "a macro in a modifier is reported as unsupported, and leaves the results a
 }
 
 test "a range of only IPv4-mapped addresses isn't listed" {
-  lines = ["d.test -ip6:::fffe:0:0/96 ip6:::fffe:0:0/95 -all"]
+  lines: List<Text> = ["d.test -ip6:::fffe:0:0/96 ip6:::fffe:0:0/95 -all"]
   expect report_on(lines).text() == """
     SPF report for d.test
       Reading the whole policy takes 0 lookups. A receiver allows 10.
@@ -175,7 +174,7 @@ test "a range of only IPv4-mapped addresses has no part in the summary or the st
   others = Span { ..all_v6, last: mapped.first - 1 }.networks()
     + Span { ..all_v6, first: mapped.last + 1 }.networks()
   terms = others.map(network => "ip6:{network.describe()} ").join("")
-  report = report_on(["d.test ip4:0.0.0.0/0 {terms}{each("a ", "ptr ").repeat(11)}all"[..]])
+  report = report_on(["d.test ip4:0.0.0.0/0 {terms}{each("a ", "ptr ").repeat(11)}all"])
   expect report.lines[2] == "  No address runs out of lookups."
   expect report.status == :sound and not report.text().contains("uthorized senders")
 }

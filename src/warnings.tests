@@ -5,14 +5,14 @@ import ./main
 import ./printout { Printout }
 import ./report
 
-fn expect_run(options: Str, lines: [Str], expected: CommandResult) {
+fn expect_run(options: Str, lines: [Text], expected: CommandResult) {
   scenarios.run(main.main, autostart: false, () => {
     expect run_command("d.test - {options}".trim(), input: fixtures.zone_file(lines)) == expected
   })
 }
 
 // `details` is all that --ip says below the address.
-fn expect_details(ip: Str, lines: [Str], exit_code: Int, details: [Str]) {
+fn expect_details(ip: Str, lines: [Text], exit_code: Int, details: [Str]) {
   said = details.map(detail => "      {detail}\n").join("")
   stdout = "SPF result for d.test\n  {ip}\n{said}"
   expect_run("--ip {ip}", lines, CommandResult { exit_code, stdout })
@@ -26,7 +26,7 @@ test "a sender that matches before an invalid term passes, with a warning" with 
 }
 
 test "only a sender that enters a record is warned of its invalid term" with scenarios {
-  lines = [
+  lines: List<Text> = [
     "d.test ip4:203.0.113.5 include:b.test ip4:192.0.2.0/24 -all",
     "b.test ip4:198.51.100.1 -all oops",
   ]
@@ -39,19 +39,14 @@ test "only a sender that enters a record is warned of its invalid term" with sce
 
 test "the warning names the invalid term that's written first, even if it's read last"
     with scenarios {
-  expect_details(
-    "192.0.2.1",
-    ["d.test redirect=Bad ip4:192.0.2.1 {each("", "-all")} oops"[..]],
-    0,
-    [
-      "pass after 0 lookups, by d.test -> ip4:192.0.2.1",
-      "warning: a strict receiver stops at d.test -> redirect=Bad (an invalid term)",
-    ],
-  )
+  expect_details("192.0.2.1", ["d.test redirect=Bad ip4:192.0.2.1 {each("", "-all")} oops"], 0, [
+    "pass after 0 lookups, by d.test -> ip4:192.0.2.1",
+    "warning: a strict receiver stops at d.test -> redirect=Bad (an invalid term)",
+  ])
 }
 
 test "a sender that gets past a loop of CNAMEs is warned of it" with scenarios {
-  lines = [
+  lines: List<Text> = [
     "d.test a mx a:x.test ip4:192.0.2.0/24 -all",
     "x.test CNAME y.test",
     "y.test CNAME x.test",
@@ -68,10 +63,9 @@ test "a sender that an mx matches is warned if it has more than ten hosts" with 
     lines.append(["d.test MX 10 m{n}.test", "m{n}.test A 192.0.2.{n}"])
   }
 
-  eleven = lines.map(line => line[..])
   passes = "pass after 1 lookup, by d.test -> mx"
-  expect_details("192.0.2.10", eleven[..eleven.size - 2], 0, [passes])
-  expect_details("192.0.2.11", eleven, 0, [
+  expect_details("192.0.2.10", lines[..lines.size - 2], 0, [passes])
+  expect_details("192.0.2.11", lines, 0, [
     passes,
     "warning: a strict receiver stops at d.test -> mx (more than ten mail hosts)",
   ])
@@ -85,14 +79,14 @@ const v4_only_hosts: List<Text> = [
 ]
 
 test "an IPv6 sender is warned of the third host that has only an A record" with scenarios {
-  expect_details("2001:db8::1", v4_only_hosts.map(line => line[..]), 0, [
+  expect_details("2001:db8::1", v4_only_hosts, 0, [
     "pass after 3 lookups, by d.test -> ip6:2001:db8::/32",
     "warning: a strict receiver stops at d.test -> a:h3.test (a third lookup that finds nothing)",
   ])
 }
 
 test "the whole report warns of that host too" with scenarios {
-  expect_run("", v4_only_hosts.map(line => line[..]), CommandResult {
+  expect_run("", v4_only_hosts, CommandResult {
     stdout: """
       SPF report for d.test
         Reading the whole policy takes 3 lookups. A receiver allows 10.
@@ -129,7 +123,7 @@ test "the whole report warns of that host too" with scenarios {
 }
 
 test "includes share the count of empty lookups, and a repeat counts again" with scenarios {
-  lines = [
+  lines: List<Text> = [
     "d.test mx include:b.test include:c.test -all",
     "b.test a:gone.test",
     "c.test include:b.test",
@@ -141,7 +135,7 @@ test "includes share the count of empty lookups, and a repeat counts again" with
 }
 
 // Returns the terms that the whole report calls a third empty lookup, each after its family.
-fn third_empty_lookups(lines: [Str]) -> List<Text> {
+fn third_empty_lookups(lines: [Text]) -> List<Text> {
   printed = Printout.of(report.on_policy(fixtures.policies_of(lines), false).lines.join("\n"))
   printed.entries("Warnings")
     .filter(entry => entry.details[0].contains("third lookup"))
@@ -151,7 +145,7 @@ fn third_empty_lookups(lines: [Str]) -> List<Text> {
 test "a third empty lookup is listed if it's the tenth lookup, but not the eleventh" {
   others = each(7, 8)
   policy = "d.test {"a ".repeat(others)} mx mx mx:last.test a"
-  expect third_empty_lookups([policy[..], "d.test A 192.0.2.1", "d.test AAAA ::1"])
+  expect third_empty_lookups([policy, "d.test A 192.0.2.1", "d.test AAAA ::1"])
     == if others == 7 {
       ["IPv4 d.test -> mx:last.test", "IPv6 d.test -> mx:last.test"]
     } else {
@@ -168,7 +162,7 @@ test "IPv4-mapped addresses aren't warned of as IPv6 senders" {
   // term takes away all or half of those before.
   prefix = each(96, 97)
   listed = third_empty_lookups([
-    "d.test ip6:::fffe:0:0/{prefix} include:b.test a a mx"[..],
+    "d.test ip6:::fffe:0:0/{prefix} include:b.test a a mx",
     "b.test -ip6:::fffe:0:0/95 ip6:::/0",
   ])
   expect listed.has("IPv4 d.test -> mx") and listed.has("IPv6 d.test -> mx") == (prefix == 97)

@@ -400,7 +400,7 @@ pub fn World.zone_file(self) -> Text {
     }
   }
 
-  fixtures.zone_file(lines.map(line => line[..]))
+  fixtures.zone_file(lines)
 }
 
 // The ends of a range, and the addresses just outside it.

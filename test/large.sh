@@ -17,11 +17,16 @@ awk 'BEGIN {
   for (i = 0; i < 100000; i++) printf "p%d.test TXT \"v=spf1 include:p%d.test\"\n", i, (i + 1) % 100000
 }' | expect_report 1 'Found 1 loop.'
 
-# Each policy includes the next twice, so there are 2^10,000 chains and no loop.
-awk 'BEGIN {
-  for (i = 0; i < 10000; i++)
-    printf "p%d.test TXT \"v=spf1 include:p%d.test include:p%d.test\"\n", i, i + 1, i + 1
-}' | expect_report 1 'Found 2 broken includes or redirects.'
+# Prints $1 policies, each of which includes the next twice.
+doubled_includes() {
+  awk -v levels="$1" 'BEGIN {
+    for (i = 0; i < levels; i++)
+      printf "p%d.test TXT \"v=spf1 include:p%d.test include:p%d.test\"\n", i, i + 1, i + 1
+  }'
+}
+
+# These make 2^10,000 chains and no loop.
+doubled_includes 10000 | expect_report 1 'Found 2 broken includes or redirects.'
 
 # 200 policies all include each other.
 awk 'BEGIN {
@@ -66,11 +71,8 @@ awk 'BEGIN {
 }' | expect_report 1 'it takes more than 100 lookups' --flatten
 
 # So are 2^100 lookups, which are too many to count.
-awk 'BEGIN {
-  for (i = 0; i < 100; i++)
-    printf "p%d.test TXT \"v=spf1 include:p%d.test include:p%d.test\"\n", i, i + 1, i + 1
-  print "p100.test TXT \"v=spf1 -all\""
-}' | expect_report 1 'it takes more than 100 lookups' --flatten
+{ doubled_includes 100; echo 'p100.test TXT "v=spf1 -all"'; } |
+  expect_report 1 'it takes more than 100 lookups' --flatten
 
 # Prints a policy of 100 includes, each of $1 addresses that are $2 apart.
 hundred_includes() {
