@@ -1,5 +1,6 @@
 // Runs the real main on a simulated machine. A test that calls these needs `with scenarios`.
 import server/scenarios { CommandResult }
+import ./fixtures
 import ./main
 
 // Each of `files` is a path and what it holds.
@@ -12,4 +13,9 @@ pub fn run(arguments: Str, input: Str = "", files: [(Str, [u8])] = []) -> Comman
   var ended = CommandResult {}
   with_tool(files, () => { ended = scenarios.run_command(arguments, input: input) })
   ended
+}
+
+// `lines` are those of fixtures.zone_file, and the file that they make is standard input.
+pub fn expect_run(arguments: Str, lines: [Text], expected: CommandResult) {
+  expect run(arguments.trim(), fixtures.zone_file(lines)) == expected
 }

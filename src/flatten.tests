@@ -1,25 +1,22 @@
 // Examples of --flatten, as the real main prints them.
-import server/scenarios { CommandResult, run_command }
-import ./fixtures
-import ./main
+import server/scenarios { CommandResult }
+import ./commands { expect_run }
 
-// The zone also has h1.test to h6.test, at 198.51.100.1 to 198.51.100.6.
-fn expect_run(arguments: Str, lines: [Text], expected: CommandResult) {
-  hosts = List.filled_by(6, index => "h{index + 1}.test A 198.51.100.{index + 1}")
-  input = fixtures.zone_file(lines + hosts)
-  scenarios.run(main.main, autostart: false, () => {
-    expect run_command(arguments, input: input) == expected
-  })
-}
+// h1.test to h6.test, at 198.51.100.1 to 198.51.100.6.
+const six_hosts = List.filled_by(6, index => "h{index + 1}.test A 198.51.100.{index + 1}")
 
+// These two flatten d.test, in a zone of `lines` and the six hosts.
 fn expect_printed(options: Str, lines: [Text], printed: [Text]) {
   stdout = printed.join("\n") + "\n"
-  expect_run("d.test - --flatten {options}".trim(), lines, CommandResult { stdout })
+  expect_run("d.test - --flatten {options}", lines + six_hosts, CommandResult { stdout })
 }
 
 fn expect_refusal(options: Str, lines: [Text], reason: Str) {
   stdout = "Can't flatten d.test: {reason}.\n"
-  expect_run("d.test - --flatten {options}".trim(), lines, CommandResult { exit_code: 1, stdout })
+  expect_run("d.test - --flatten {options}", lines + six_hosts, CommandResult {
+    exit_code: 1,
+    stdout,
+  })
 }
 
 // Returns an `a` term for each of these hosts.
@@ -249,7 +246,7 @@ test "options that don't go together, or a --keep that names nothing, exit with 
   )
   expect_run(
     "d.test - {options}",
-    ["d.test a exp=x.test redirect=r.test", "r.test include:b.test -all mx", five],
+    ["d.test a exp=x.test redirect=r.test", "r.test include:b.test -all mx", five] + six_hosts,
     CommandResult { exit_code: 2, stderr: "spf-budget: {message}\n" },
   )
 }
@@ -275,7 +272,7 @@ test "a domain that a redirect can't name is refused if it needs one" with scena
   domain = each("a%b.test", "{"x.".repeat(123)}test")
   expect_run(
     "{domain} - --flatten",
-    ["{domain} include:b.test include:b.test mx {sixteens(100, 30)}", five],
+    ["{domain} include:b.test include:b.test mx {sixteens(100, 30)}", five] + six_hosts,
     CommandResult { exit_code: 1, stdout: "Can't flatten {domain}: {changes_results}.\n" },
   )
 }
@@ -617,7 +614,7 @@ test "a name is printed with the escapes that it needs" with scenarios {
   terms = "include:b.test include:b.test a"
   lines: List<Text> = [`d.test CNAME E\.f.test`, "e\\046f.test {terms}", "\\$x.test {terms}", five]
   expect_refusal("", lines, `it's a CNAME for e\.f.test`)
-  expect_run("$x.test - --flatten", lines, CommandResult {
+  expect_run("$x.test - --flatten", lines + six_hosts, CommandResult {
     stdout: """
       ; 11 lookups before, 6 after
       ; replaced include:b.test (5 lookups) by 3 networks

@@ -1,21 +1,15 @@
 // Examples of the warnings about strict receivers, as the real main prints them.
-import server/scenarios { CommandResult, run_command }
+import server/scenarios { CommandResult }
+import ./commands { expect_run }
 import ./fixtures
-import ./main
 import ./printout { Printout }
 import ./report
-
-fn expect_run(options: Str, lines: [Text], expected: CommandResult) {
-  scenarios.run(main.main, autostart: false, () => {
-    expect run_command("d.test - {options}".trim(), input: fixtures.zone_file(lines)) == expected
-  })
-}
 
 // `details` is all that --ip says below the address.
 fn expect_details(ip: Str, lines: [Text], exit_code: Int, details: [Str]) {
   said = details.map(detail => "      {detail}\n").join("")
   stdout = "SPF result for d.test\n  {ip}\n{said}"
-  expect_run("--ip {ip}", lines, CommandResult { exit_code, stdout })
+  expect_run("d.test - --ip {ip}", lines, CommandResult { exit_code, stdout })
 }
 
 test "a sender that matches before an invalid term passes, with a warning" with scenarios {
@@ -86,7 +80,7 @@ test "an IPv6 sender is warned of the third host that has only an A record" with
 }
 
 test "the whole report warns of that host too" with scenarios {
-  expect_run("", v4_only_hosts, CommandResult {
+  expect_run("d.test -", v4_only_hosts, CommandResult {
     stdout: """
       SPF report for d.test
         Reading the whole policy takes 3 lookups. A receiver allows 10.

@@ -2,9 +2,9 @@
 // receiver. The wording is spelled out again here, so that a slip in the program's isn't shared.
 import addr { Addr }
 import server/scenarios { run_command }
+import ./commands
 import ./fates { Standing }
 import ./fixtures
-import ./main
 import ./model { Check, Sender }
 import ./printout { Printout, Range, Subject }
 import ./report
@@ -196,7 +196,7 @@ fn check_one_address(world: World, ip: Addr) {
 
 // `pick` chooses the address for --ip.
 fn check_all(world: World, pick: Int) {
-  scenarios.run(main.main, autostart: false, () => {
+  commands.with_tool(() => {
     for is_full in [false, true] { check_report(world, is_full) }
     edges = world.edges()
     check_one_address(world, edges[pick % edges.size])
