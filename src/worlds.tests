@@ -76,7 +76,7 @@ type Target =
   | two_records
   | alias_loop
 
-// An a or an mx whose names have unusual records.
+// An a or an mx whose names have unusual records, or lack some.
 type Oddity =
   | ten_hosts
   | eleven_hosts
@@ -84,9 +84,12 @@ type Oddity =
   | eleven_with_circling
   | circling_a
   | circling_mx
-
-// An a or an mx whose names lack some records.
-type Lack = v4_only | v6_only | mapped_only | no_mail_host | null_mx | bare_mail_hosts
+  | v4_only
+  | v6_only
+  | mapped_only
+  | no_mail_host
+  | null_mx
+  | bare_mail_hosts
 
 // What's drawn for one term, or for a run of the same `a` or `mx` term.
 type Choice =
@@ -96,8 +99,7 @@ type Choice =
   | mx(Sign, Host, Width)
   | own_a(Sign)
   | own_mx(Sign)
-  | odd(Sign, Oddity)
-  | lacking(Sign, Lack, Repeats)
+  | odd(Sign, Oddity, Repeats)
   | nowhere(Repeats)
   | include(Sign, Target)
   | include_next(Sign)
@@ -166,45 +168,34 @@ fn around_first_hosts(count: Int) -> List<Net> {
 
 const nothing: List<Flaw> = [:nothing_for_v4, :nothing_for_v6]
 
-fn Oddity.term(self, sign: Sign) -> Term {
-  (text, listed, flaws): (Str, List<Net>, List<Flaw>) = match self {
-    :ten_hosts => ("mx:ten.test", around_first_hosts(10), [])
-    :eleven_hosts => ("mx:eleven.test", around_first_hosts(11), [:eleven_hosts])
-    :circling_host => ("mx:circling.test", around_first_hosts(1), [:alias_loop])
-    :eleven_with_circling => ("mx:both.test", around_first_hosts(10), [:eleven_hosts, :alias_loop])
-    :circling_a => ("a:circle.test", [], nothing + [:alias_loop])
-    :circling_mx => ("mx:circle.test", [], nothing + [:alias_loop])
-  }
-
-  gap: Gap? = match self {
-    :ten_hosts | :eleven_hosts => none
-    :circling_host | :eleven_with_circling | :circling_a => :no_address("circle.test")
-    :circling_mx => :no_mail_host("circle.test")
-  }
-
-  Term { ..sign.term(text, :hosts(listed)), flaws, gap }
+fn Sign.hosts_term(self, text: Str, listed: [Net], flaws: [Flaw], gap: Gap? = none) -> Term {
+  Term { ..@term(text, :hosts(listed)), flaws, gap }
 }
 
-fn Lack.term(self, sign: Sign) -> Term {
-  (text, listed, flaws): (Str, List<Net>, List<Flaw>) = match self {
-    :v4_only => ("a:v4.test", [network(host_address(v4_hosts, 1), :one)], [:nothing_for_v6])
-    :v6_only => ("a:v6.test", [network(host_address(v6_hosts, 1), :one)], [:nothing_for_v4])
+fn Oddity.term(self, sign: Sign) -> Term {
+  ten = around_first_hosts(10)
+  circle: Gap = :no_address("circle.test")
+  match self {
+    :ten_hosts => sign.hosts_term("mx:ten.test", ten, [])
+    :eleven_hosts => sign.hosts_term("mx:eleven.test", around_first_hosts(11), [:eleven_hosts])
+    :circling_host =>
+      sign.hosts_term("mx:circling.test", around_first_hosts(1), [:alias_loop], circle)
+    :eleven_with_circling =>
+      sign.hosts_term("mx:both.test", ten, [:eleven_hosts, :alias_loop], circle)
+    :circling_a => sign.hosts_term("a:circle.test", [], nothing + [:alias_loop], circle)
+    :circling_mx =>
+      sign.hosts_term("mx:circle.test", [], nothing + [:alias_loop], :no_mail_host("circle.test"))
+    :v4_only =>
+      sign.hosts_term("a:v4.test", [network(host_address(v4_hosts, 1), :one)], [:nothing_for_v6])
+    :v6_only =>
+      sign.hosts_term("a:v6.test", [network(host_address(v6_hosts, 1), :one)], [:nothing_for_v4])
 
     // Its AAAA record matches nobody, but an IPv6 sender's lookup does find it.
-    :mapped_only => ("a:mapped.test", [], [:nothing_for_v4])
-    :no_mail_host => ("mx:h1.test", [], nothing)
-    :null_mx => ("mx:null.test", [], nothing)
-    :bare_mail_hosts => ("mx:bare.test", [], [])
+    :mapped_only => sign.hosts_term("a:mapped.test", [], [:nothing_for_v4])
+    :no_mail_host => sign.hosts_term("mx:h1.test", [], nothing, :no_mail_host("h1.test"))
+    :null_mx => sign.hosts_term("mx:null.test", [], nothing, :no_mail_host("null.test"))
+    :bare_mail_hosts => sign.hosts_term("mx:bare.test", [], [], :no_address("gone.test"))
   }
-
-  gap: Gap? = match self {
-    :v4_only | :v6_only | :mapped_only => none
-    :no_mail_host => :no_mail_host("h1.test")
-    :null_mx => :no_mail_host("null.test")
-    :bare_mail_hosts => :no_address("gone.test")
-  }
-
-  Term { ..sign.term(text, :hosts(listed)), flaws, gap }
 }
 
 // The records that those terms look up.
@@ -234,14 +225,8 @@ fn Choice.terms(self, own: Int) -> List<Term> {
       sign.term("mx:m{host}.test{width.suffix()}", :hosts(around_mail_hosts(host, width)))
     :own_a(sign) => sign.term("a", :hosts(around_host(own, :one)))
     :own_mx(sign) => sign.term("mx", :hosts(around_mail_hosts(own, :one)))
-    :odd(sign, oddity) => oddity.term(sign)
-    :lacking(sign, lack, _) => lack.term(sign)
-    :nowhere(_) => Term {
-      text: "a:gone.test",
-      meaning: :hosts([]),
-      flaws: nothing,
-      gap: :no_address("gone.test"),
-    }
+    :odd(sign, oddity, _) => oddity.term(sign)
+    :nowhere(_) => Sign.plain.hosts_term("a:gone.test", [], nothing, :no_address("gone.test"))
     :include(sign, target) =>
       sign.term("include:{target.written(own)}", :include(target.domain(own)))
     :include_next(sign) => return Choice.include(sign, :next).terms(own)
@@ -253,7 +238,7 @@ fn Choice.terms(self, own: Int) -> List<Term> {
   }
 
   match self {
-    :a(_, _, _, repeats) | :lacking(_, _, repeats) | :nowhere(repeats) => List.filled(repeats, term)
+    :a(_, _, _, repeats) | :odd(_, _, repeats) | :nowhere(repeats) => List.filled(repeats, term)
     else => [term]
   }
 }
@@ -297,6 +282,10 @@ fn likely_target(edit rng: random.Rng, own: Int) -> Target {
   }
 }
 
+// The oddities from this one on lack some records. They're drawn in runs, since a strict receiver
+// stops only at the third lookup that finds nothing.
+const first_lacking = Int(Oddity.v4_only)
+
 fn likely_choice(edit rng: random.Rng, own: Int) -> Choice {
   sign = if rng.chance(0.6) { Sign.plain } else { Sign.all[rng.below(5)] }
   host = rng.below(host_count)
@@ -313,8 +302,9 @@ fn likely_choice(edit rng: random.Rng, own: Int) -> Choice {
     39 => :macro
     40 => if rng.chance(0.5) { :mistyped } else { :modifier }
     41 => :all(sign)
-    42..=45 => :odd(sign, Oddity.all[rng.below(Oddity.all.size)])
-    46..=51 => :lacking(sign, Lack.all[rng.below(Lack.all.size)], rng.between(1, 3))
+    42..=45 => :odd(sign, Oddity.all[rng.below(first_lacking)], 1)
+    46..=51 =>
+      :odd(sign, Oddity.all[rng.between(first_lacking, Oddity.all.size - 1)], rng.between(1, 3))
     else => if own == 3 and rng.chance(0.9) {
       :ip6(sign, host, width)
     } else {
