@@ -1,15 +1,11 @@
-// Compares --flatten with a plain version that's written from its ticket, on generated zones. The
-// plain receiver then checks that version's records against the old policy.
+// A plain version of --flatten, written from its rules. It shares no code with the program.
 import addr { Addr, Net }
-import random
-import ./dns
-import ./fixtures
-import ./flatten
 import ./model { Ending }
 import ./ordering { Order }
-import ./rehearsal
-import ./report
-import ./worlds { Drawn, Term, World, root }
+import ./worlds { Term, World, root }
+
+// `published` is the world with the new records in it, if there are any.
+pub data Flattened { lines: List<Text>, published: World? = none }
 
 fn cost(world: World, terms: [Term]) -> Int {
   terms.count(term => model.needs_lookup(term))
@@ -55,7 +51,7 @@ fn networks_of(world: World, term: Term) -> List<Term> {
   })
 }
 
-fn unsigned(term: Term) -> Text { term.text.trim_chars(ascii_set("+-~?")).lower_ascii() }
+pub fn unsigned(term: Term) -> Text { term.text.trim_chars(ascii_set("+-~?")).lower_ascii() }
 
 // A term, and the domain whose record it came from.
 data Placed { term: Term, home: Text }
@@ -170,13 +166,20 @@ fn Draft.take_terms(edit self, world: World, home: Str, keep: [Text]) {
   }
 }
 
+// Returns the domain's terms, with each redirect that isn't kept replaced by its target's.
+pub fn inlined_terms(world: World, keep: [Text]) -> List<Term> {
+  var draft = Draft {}
+  draft.take_terms(world, root, keep)
+  draft.terms.map(placed => placed.term)
+}
+
 fn may_replace(world: World, term: Term, keep: [Text]) -> Bool {
   term.meaning is :hosts(_) | :include(_)
     and not keep.has(unsigned(term))
     and not reads_unsupported(world, term)
 }
 
-fn warning_of(gap: worlds.Gap) -> Text {
+pub fn warning_of(gap: worlds.Gap) -> Text {
   match gap {
     :no_address(name) => "; warning: {name} has no A or AAAA record in the file"
     :no_mail_host(name) => "; warning: {name} has no mail host in the file"
@@ -211,7 +214,7 @@ fn zone_line(name: Str, text: Str) -> Text {
   "{name}. TXT \"{text[..255]}\" \"{text[255..]}\""
 }
 
-fn refusal(reason: Str) -> List<Text> { ["Can't flatten {root}: {reason}."] }
+fn refusal(reason: Str) -> Flattened { Flattened { lines: ["Can't flatten {root}: {reason}."] } }
 
 fn is_faulty(world: World) -> Bool {
   model.reached(world).any(found => {
@@ -219,25 +222,17 @@ fn is_faulty(world: World) -> Bool {
   })
 }
 
-// That goes for what lies past an unsupported term too.
-fn keeps_results(world: World, published: World) -> Bool {
-  Set.of(world.edges() + published.edges()).all(ip => {
-    [false, true].all(skips_unsupported => {
-      model.check(published, ip, model.Habits { skips_unsupported }).ending
-        == model.check(world, ip, model.Habits { budget: 1000, skips_unsupported }).ending
-    })
-  })
-}
-
-// Returns the lines to print, and checks that any new records do no harm.
-fn plain_flatten(world: World, keep: [Text], order: Order) -> List<Text> {
+// This never refuses for the sake of results, so the program may not either.
+pub fn plain_flatten(world: World, keep: [Text], order: Order) -> Flattened {
   if is_faulty(world) {
     return refusal("it has a loop, a broken include or an invalid term")
   }
 
   before = cost(world, model.reading_order(world.policies[root]).0)
   if before > 100 { return refusal("it takes more than 100 lookups") }
-  if before <= 10 { return ["; nothing to do: {before.with_noun("lookup")}"] }
+  if before <= 10 {
+    return Flattened { lines: ["; nothing to do: {before.with_noun("lookup")}"] }
+  }
 
   var draft = Draft {}
   draft.take_terms(world, root, keep)
@@ -260,155 +255,11 @@ fn plain_flatten(world: World, keep: [Text], order: Order) -> List<Text> {
     published.policies[name] = terms.map(placed => placed.term)
   }
 
-  // No order is an excuse for changing a result, or for refusing because it would.
-  expect keeps_results(world, published)
-  for ip in Set.of(world.edges() + published.edges()) {
-    expect model.real_check(published, ip).ending == unlimited_result(world, ip)
-  }
-
-  ["; {before} lookups before, {total(world, draft.ordered(world, order))} after"]
+  lines = ["; {before} lookups before, {total(world, draft.ordered(world, order))} after"]
     + draft.replaced
     + draft.order_comments(world, order)
     + draft.left_out
     + draft.warnings.sorted()
     + records.map(((name, terms)) => zone_line(name, record_text(name, terms)))
-}
-
-// Drops the terms that would have the policy refused.
-fn mended(world: World) -> World {
-  var changed = copy world
-  for domain, terms in world.policies {
-    changed.policies[domain] = terms.filter(term => {
-      target = model.target_of(term) else return term.meaning is not :mistyped
-      world.policies.has(target) and target > domain
-    })
-  }
-
-  changed
-}
-
-// Drops the unsupported terms and has all but `all` pass, so that no network has to stay behind.
-fn agreeable(world: World) -> World {
-  var changed = copy world
-  for _, edit terms in changed.policies {
-    terms.retain(term => term.meaning is not :unsupported)
-    for edit term in terms {
-      if term.meaning is :all { continue }
-      term.text = term.text.trim_chars(ascii_set("-~?"))
-      term.result = "pass"
-    }
-  }
-
-  changed
-}
-
-// Only about a quarter of these end in new records.
-const seed_count = 1000
-
-// Returns a sound world, and some of its terms to keep.
-fn crowded_case(seed: Int, is_agreeable: Bool = false) -> (World, List<Text>) {
-  sound = mended(worlds.crowded(seed))
-  world = if is_agreeable { agreeable(sound) } else { sound }
-  var rng = random.new(seed + 1), keep = List<Text>()
-  var draft = Draft {}
-  for term in world.policies[root].filter(term => model.target_of(term) is not none) {
-    if rng.chance(0.2) and model.reading_order(world.policies[root]).0.has(term) {
-      keep.push(unsigned(term))
-    }
-  }
-
-  draft.take_terms(world, root, keep)
-  (world, keep + draft.terms.filter(_ => rng.chance(0.05)).map(placed => unsigned(placed.term)))
-}
-
-fn flattened(world: World, keep: [Text], order: Order) -> report.Report {
-  file = world.zone_file()
-  flatten.flatten(dns.parse(file), fixtures.policies_in(file, root), keep, order).report(root)
-}
-
-fn check_flatten(world: World, keep: [Text], order: Order) {
-  made = flattened(world, keep, order)
-  expect made.lines == plain_flatten(world, keep, order)
-  expect made.status.exit_code == if made.lines[0].starts_with("Can't") { 1 } else { 0 }
-}
-
-test "--flatten prints what a plain version does" (drawn: Drawn) {
-  for order in Order.all {
-    check_flatten(drawn.world(), [], order)
-    check_flatten(mended(drawn.world()), [], order)
-  }
-}
-
-test "--flatten prints what a plain version does for a crowded world" {
-  (world, keep) = crowded_case(each(0..seed_count))
-  check_flatten(world, keep, :as_read)
-}
-
-// Without this, a change to the generator could leave the comparison with nothing hard to compare.
-test "the crowded worlds often meet each of the rules of --flatten" {
-  set_time_limit(120s)
-  outputs = List.filled_by(seed_count, seed => {
-    (world, keep) = crowded_case(seed)
-    flattened(world, keep, :as_read).lines.join("\n")
-  })
-
-  signs = [
-    "nothing to do", "more than 100", "would still take", "have to move", "by its terms",
-    "left out", "replaced include:", "redirect=_flat2", ":d0.test", "a:d1.test", "ptr:e.test",
-    "no A or AAAA", "no mail host",
-  ]
-  expect signs.filter(sign => outputs.count(output => output.contains(sign)) < 10) == []
-}
-
-// The records are made from a file that lacks something, and published in the whole zone.
-test "if records that weren't saved would change a result, --flatten names their owner" {
-  set_time_limit(120s)
-  var harmful = 0
-  for seed in 0..seed_count {
-    (world, keep) = crowded_case(seed)
-    name = "{["h", "d", "m"][seed % 3]}{seed / 3 % 4}.test"
-    (unsaved, gap): (Text, worlds.Gap) = if seed % 3 == 2 {
-      ("{name} MX", :no_mail_host(name))
-    } else {
-      ("{name} A", :no_address(name))
-    }
-
-    whole = world.zone_file()
-    saved = whole.lines().filter(line => not line.starts_with(unsaved)).join("\n")
-    made = flatten.flatten(dns.parse(saved), fixtures.policies_in(saved, root), keep, :as_read)
-    :new_records(lines) = made else continue
-    after = rehearsal.published(dns.parse(whole), root, lines) else panic("they can be read back")
-    if rehearsal.keeps_results(fixtures.policies_in(whole, root), after) { continue }
-    harmful += 1
-    expect (seed, lines.has(warning_of(gap))) == (seed, true)
-  }
-
-  expect harmful >= 10
-}
-
-test "--networks-first prints what a plain version does for a crowded world" {
-  (world, keep) = crowded_case(each(0..seed_count), is_agreeable: each(false, true))
-  check_flatten(world, keep, :networks_first)
-}
-
-test "the crowded worlds often meet each of the rules of --networks-first" {
-  set_time_limit(120s)
-  outputs = List.filled_by(2 * seed_count, index => {
-    (world, keep) = crowded_case(index / 2, is_agreeable: index % 2 == 1)
-    flattened(world, keep, :networks_first).lines.join("\n")
-  })
-
-  signs = [
-    "would still take",
-    "have to move",
-    "behind exists:",
-    "behind include:",
-    "behind -a",
-    "forward\n; a network",
-    "networks forward",
-    "forward\n; left out",
-    "networks\n; moved",
-    "redirect=_flat2",
-  ]
-  expect signs.filter(sign => outputs.count(output => output.contains(sign)) < 10) == []
+  Flattened { lines, published }
 }
