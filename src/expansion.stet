@@ -87,7 +87,7 @@ fn Walk.visit(edit self, step: Step) {
     :broken(_) => "  [broken]"
     :unsupported(_) => "  [unsupported]"
     :invalid(_) => "  [invalid]"
-    :all | :network(_) | :modifier | :mapped_network(_) => ""
+    :all | :network(_) | :no_effect(_) => ""
   }
 
   @add_line(is_counted, "{step.text}{remark}")

@@ -27,9 +27,10 @@ pub data Term {
 fn kind_of(step: Step) -> Kind {
   match step.action {
     :network(network) => :network(network)
-    :mapped_network(_) => :network(none)
+    :no_effect(:mapped_network(_)) => :network(none)
     :hosts(_) | :include(_) => :untraced
-    :all | :redirect(_) | :broken(_) | :unsupported(_) | :invalid(_) | :modifier => :opaque
+    :all | :redirect(_) | :broken(_) | :unsupported(_) | :invalid(_) | :no_effect(:modifier) =>
+      :opaque
   }
 }
 

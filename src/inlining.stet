@@ -24,7 +24,7 @@ pub fn inline_redirects(gathered: [Policy], keep: [Text]) -> Inlined {
       if step.action is :redirect(target) and not is_kept {
         inlined.redirects.push(step.text)
         next = target
-      } else if step.action is not :modifier {
+      } else if step.action is not :no_effect(:modifier) {
         inlined.terms.push(Term.of(gathered, Position { policy: number, step: index }, is_kept))
       }
     }

@@ -16,6 +16,10 @@ pub type Action =
   | broken(reason: Text)  // an include or a redirect that has no policy to go to
   | unsupported(feature: Text)
   | invalid(reason: Text)
+  | no_effect(Inert)
+
+// Why a term can match nobody and change nothing.
+pub type Inert =
   | modifier              // such as exp=, which never changes a result
   | mapped_network(Span)  // an ip6 that no sender can be in
 
@@ -46,7 +50,7 @@ pub const max_empty_lookups = 2
 pub fn Action.costs_lookup(self) -> Bool {
   match self {
     :hosts(_) | :include(_) | :redirect(_) | :broken(_) | :unsupported(_) => true
-    :all | :network(_) | :invalid(_) | :modifier | :mapped_network(_) => false
+    :all | :network(_) | :invalid(_) | :no_effect(_) => false
   }
 }
 
@@ -56,7 +60,7 @@ pub fn Action.target(self) -> Size? {
 }
 
 fn Action.troubles(self) -> List<Trouble> {
-  if self is :mapped_network(network) { return [:mapped(network)] }
+  if self is :no_effect(:mapped_network(network)) { return [:mapped(network)] }
   if self is :hosts(found) { found.troubles } else { [] }
 }
 
@@ -143,14 +147,15 @@ fn Search.action_of(edit self, zone: Zone, meaning: spf.Meaning, at: Position) -
   own_domain = @found[at.policy].domain
   match meaning {
     :all => :all
-    :network(span) => if span.is_mapped() { :mapped_network(span) } else { :network(span) }
+    :network(span) if span.is_mapped() => :no_effect(:mapped_network(span))
+    :network(span) => :network(span)
     :a(hosts) => :hosts(host_lookups.look_up_a(zone, hosts, own_domain))
     :mx(hosts) => :hosts(host_lookups.look_up_mx(zone, hosts, own_domain))
     :include(domain) | :redirect(domain) => {
       target = @number_of(zone, domain, at) catch missing { return :broken(missing.reason) }
       if meaning is :include(_) { :include(target) } else { :redirect(target) }
     }
-    :other_modifier => :modifier
+    :other_modifier => :no_effect(:modifier)
     :unsupported(feature) => :unsupported(feature)
     :invalid(reason) => :invalid(reason)
   }

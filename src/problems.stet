@@ -73,13 +73,7 @@ pub fn find(gathered: [Policy], found_loops: loops.Loops) -> List<Problem> {
         :broken(reason) => (Kind.broken, reason)
         :invalid(reason) => (Kind.invalid, invalid_message(reason))
         :unsupported(feature) => (Kind.unsupported, "this tool doesn't evaluate {feature}")
-        :all
-          | :network(_)
-          | :hosts(_)
-          | :include(_)
-          | :redirect(_)
-          | :modifier
-          | :mapped_network(_) => continue
+        :all | :network(_) | :hosts(_) | :include(_) | :redirect(_) | :no_effect(_) => continue
       }
 
       found.push(problem_at(gathered, number, step.text, kind, message))

@@ -12,11 +12,7 @@ pub spec fn holds(network: Span, family: Family, ip: Int) -> Bool {
 }
 
 pub spec fn cost(step: Step) -> Int {
-  if step.action is :network(_) | :all | :invalid(_) | :modifier | :mapped_network(_) {
-    0
-  } else {
-    1
-  }
+  if step.action is :network(_) | :all | :invalid(_) | :no_effect(_) { 0 } else { 1 }
 }
 
 pub spec fn steps_of(gathered: [Policy], policy: Size) -> [Step] {
@@ -72,7 +68,7 @@ pub spec fn read_steps(
     :unsupported(_) => if not rules.skips_unsupported {
       return Answer { outcome: :undecided, lookups, chain }
     }
-    :modifier | :mapped_network(_) => {}
+    :no_effect(_) => {}
   }
 
   if is_match {

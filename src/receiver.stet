@@ -202,7 +202,7 @@ fn read_policy(
       :broken(_) => :broken
       :invalid(_) => :invalid
       :unsupported(_) if not query.rules.skips_unsupported => :undecided
-      :unsupported(_) | :modifier | :mapped_network(_) => continue
+      :unsupported(_) | :no_effect(_) => continue
     }
 
     return Verdict { outcome, lookups, chain: [here] }
